@@ -1,0 +1,21 @@
+// Steps that the scenes share. A scene runs the real server on a simulated network, disk and clock.
+import json
+import server/scenarios { Reply, TestClient, anonymous, as_user }
+import ./main
+
+pub const admin_settings: [Str] = ["ADMIN_NAME=admin", "ADMIN_PASSWORD=admin password"]
+
+pub fn with_server(scene: fn()) { scenarios.run(main.main, settings: admin_settings, scene) }
+
+pub fn try_log_in(name: Str, password: Str) -> Reply {
+  anonymous().post("/login", json.object().put("name", name).put("password", password).finish())
+}
+
+pub fn log_in(name: Str) -> TestClient {
+  as_user(name).with_login(try_log_in(name, "{name} password"))
+}
+
+pub fn register_gauge(admin: TestClient, name: Str, logger: Str) -> Reply {
+  gauge = json.object().put("name", name).put("bridge", "Mill Lane").put("logger", logger)
+  admin.post("/gauges", gauge.finish())
+}

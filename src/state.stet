@@ -1,0 +1,36 @@
+// The stored data, and the rules that every change to it has to follow.
+import server/saved_state { Tx }
+import server/store
+
+const name_letters = ascii_set_where(c => c is 'a'..='z' | 'A'..='Z' | '0'..='9' | '-' | '_')
+
+// The name of a gauge or a logger. It's safe in a URL and as a file's name.
+pub type Name = Text
+  where 1 <= it.size <= 64 and it.bytes.all(c => name_letters.has(c)),
+    "must be 1 to 64 letters, digits, - or _"
+
+pub type Bridge = Text where not it.is_blank() and it.size <= 200, "must be 1 to 200 bytes of text"
+
+// `logger` names the one logger that may add readings.
+pub data Gauge { bridge: Bridge, logger: Name }
+
+pub type State { pub gauges: store.Table<Text, Gauge> = store.Table() }
+pub State is store.Tables
+
+pub const database = saved_state.Database<State>.new()
+
+// An engineer's role is 0.
+pub const admin_role = 1
+
+pub State is saved_state.Stored {
+  keeps_members = true
+
+  fn rules(before: State, after: State, edit tx: Tx) {
+    // A new table won't compile until it's listed here.
+    State { gauges } = after
+
+    is_admin = tx.role >= admin_role
+    only_admins = gauges.all_changes(before.gauges, (_, _, _) => is_admin)
+    tx.guard_rule("only an admin can change a gauge", only_admins)
+  }
+}
