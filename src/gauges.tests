@@ -40,3 +40,26 @@ test "a name that isn't safe in a URL or as a file's name is refused" {
     }
   })
 }
+
+test "an admin can hand a gauge to another logger, but only one that's registered" {
+  with_server(() => {
+    admin = log_in("admin")
+    _ = register_gauge(admin, "pier-1", "north")
+    amendment = `{"bridge":"Old Quay","logger":"south"}`
+    expect admin.put("/gauges/pier-1", amendment).status() == 204
+    expect admin.put("/gauges/pier-2", amendment).status() == 404
+    expect admin.get("/gauges").body
+      == `{"gauges":[{"name":"pier-1","bridge":"Old Quay","logger":"south"}],"next":null}`
+  })
+}
+
+test "the list goes on in a second page" {
+  with_server(() => {
+    admin = log_in("admin")
+    for i in 0..201 { _ = register_gauge(admin, "g{i.zero_pad(3)}", "north") }
+    first = admin.get("/gauges")
+    expect first.int_at("gauges.size") == 200
+    second = admin.get("/gauges?from={first.text_at("next")}")
+    expect second.int_at("gauges.size") == 1 and second.text_at("gauges.0.name") == "g200"
+  })
+}
