@@ -11,11 +11,16 @@ pub fn try_log_in(name: Str, password: Str) -> Reply {
   anonymous().post("/login", json.object().put("name", name).put("password", password).finish())
 }
 
-pub fn log_in(name: Str) -> TestClient {
+pub fn signed_in(name: Str) -> TestClient {
   as_user(name).with_login(try_log_in(name, "{name} password"))
 }
 
 pub fn register_gauge(admin: TestClient, name: Str, logger: Str) -> Reply {
   gauge = json.object().put("name", name).put("bridge", "Mill Lane").put("logger", logger)
   admin.post("/gauges", gauge.finish())
+}
+
+pub fn enroll(admin: TestClient, name: Str) -> Reply {
+  login = json.object().put("name", name).put("password", "{name} password")
+  admin.post("/engineers", login.finish())
 }
