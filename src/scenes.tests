@@ -24,3 +24,11 @@ pub fn enroll(admin: TestClient, name: Str) -> Reply {
   login = json.object().put("name", name).put("password", "{name} password")
   admin.post("/engineers", login.finish())
 }
+
+pub fn new_key(admin: TestClient, logger: Str) -> Text {
+  admin.post("/loggers/{logger}/key", `{"password":"admin password"}`).text_at("key")
+}
+
+pub fn with_key(name: Str, key: Str) -> TestClient {
+  as_user(name).with_header("authorization", "Bearer {key}")
+}

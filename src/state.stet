@@ -14,7 +14,13 @@ pub type Bridge = Text where not it.is_blank() and it.size <= 200, "must be 1 to
 // `logger` names the one logger that may add readings.
 pub data Gauge { bridge: Bridge, logger: Name }
 
-pub type State { pub gauges: store.Table<Text, Gauge> = store.Table() }
+pub type State {
+  pub gauges: store.Table<Text, Gauge> = store.Table(),
+
+  // The id of each logger's one working key. server/api_keys keeps the key's hash.
+  pub logger_keys: store.Table<Text, Text> = store.Table(),
+}
+
 pub State is store.Tables
 
 pub const database = saved_state.Database<State>.new()
@@ -27,10 +33,11 @@ pub State is saved_state.Stored {
 
   fn rules(before: State, after: State, edit tx: Tx) {
     // A new table won't compile until it's listed here.
-    State { gauges } = after
+    State { gauges, logger_keys } = after
 
     is_admin = tx.role >= admin_role
     only_admins = gauges.all_changes(before.gauges, (_, _, _) => is_admin)
-    tx.guard_rule("only an admin can change a gauge", only_admins)
+      and logger_keys.all_changes(before.logger_keys, (_, _, _) => is_admin)
+    tx.guard_rule("only an admin can change a gauge or a logger's key", only_admins)
   }
 }

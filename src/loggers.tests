@@ -1,0 +1,50 @@
+import tasks
+import server/scenarios { checkpoint, count_writes_containing, wait }
+import ./scenes { enroll, new_key, signed_in, with_key, with_server }
+
+with scenarios
+
+test "a key is shown once, and is neither saved nor logged" {
+  with_server(() => {
+    admin = signed_in("admin")
+    since = checkpoint()
+    key = new_key(admin, "north")
+    listed = admin.get("/loggers")
+    expect listed.text_at("loggers.0.name") == "north" and not listed.contains(key)
+    expect count_writes_containing("north") > 0 and count_writes_containing(key) == 0
+    expect since.places_reached(key) == []
+  })
+}
+
+test "a logger has one key, even if two are issued at once, and none once it's revoked" {
+  with_server(() => {
+    admin = signed_in("admin")
+    _ = simulate(only: [], () => tasks.map_index(2, _ => new_key(admin, "north")))
+    expect admin.get("/loggers").int_at("loggers.size") == 1
+
+    expect admin.delete("/loggers/north/key").status() == 204
+    expect admin.get("/loggers").int_at("loggers.size") == 0
+    expect admin.delete("/loggers/north/key").status() == 404
+  })
+}
+
+test "only an admin issues keys, and an old session needs the password" {
+  with_server(() => {
+    admin = signed_in("admin")
+    _ = enroll(admin, "eve")
+    expect signed_in("eve").post("/loggers/north/key", "").status() == 403
+    expect admin.post("/loggers/north/key", "").status() == 201
+
+    wait(11m)
+    expect admin.post("/loggers/north/key", "").status() == 403
+    expect admin.post("/loggers/north/key", `{"password":"admin password"}`).status() == 201
+  })
+}
+
+test "a logger's key doesn't open the routes that are for people" {
+  with_server(() => {
+    north = with_key("north", new_key(signed_in("admin"), "north"))
+    expect north.get("/gauges").status() == 401
+    expect north.post("/loggers/south/key", "").status() == 401
+  })
+}
