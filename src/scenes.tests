@@ -32,3 +32,22 @@ pub fn new_key(admin: TestClient, logger: Str) -> Text {
 pub fn with_key(name: Str, key: Str) -> TestClient {
   as_user(name).with_header("authorization", "Bearer {key}")
 }
+
+// Registers a gauge with a logger of its own, and returns that logger's key.
+pub fn fit_gauge(admin: TestClient, gauge: Str, logger: Str) -> Text {
+  expect register_gauge(admin, gauge, logger).status() == 201
+  new_key(admin, logger)
+}
+
+// Each reading is a number and a width.
+pub fn batch_of(readings: [(Int, Str)]) -> Text {
+  items = readings.map(((seq, width)) => {
+    "\{\"seq\":{seq},\"taken_at\":\"2027-03-01T08:00:00Z\",\"width_mm\":{width}}"
+  })
+
+  "\{\"readings\":[{items.join(",")}]}"
+}
+
+pub fn send_batch(logger: TestClient, gauge: Str, readings: [(Int, Str)]) -> Reply {
+  logger.post("/gauges/{gauge}/readings", batch_of(readings))
+}

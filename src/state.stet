@@ -1,6 +1,7 @@
 // The stored data, and the rules that every change to it has to follow.
 import server/saved_state { Tx }
 import server/store
+import ./series
 
 const name_letters = ascii_set_where(c => c is 'a'..='z' | 'A'..='Z' | '0'..='9' | '-' | '_')
 
@@ -19,6 +20,8 @@ pub type State {
 
   // The id of each logger's one working key. server/api_keys keeps the key's hash.
   pub logger_keys: store.Table<Text, Text> = store.Table(),
+
+  pub readings: series.Readings = store.Table(),
 }
 
 pub State is store.Tables
@@ -33,11 +36,27 @@ pub State is saved_state.Stored {
 
   fn rules(before: State, after: State, edit tx: Tx) {
     // A new table won't compile until it's listed here.
-    State { gauges, logger_keys } = after
+    State { gauges, logger_keys, readings } = after
 
     is_admin = tx.role >= admin_role
     only_admins = gauges.all_changes(before.gauges, (_, _, _) => is_admin)
       and logger_keys.all_changes(before.logger_keys, (_, _, _) => is_admin)
     tx.guard_rule("only an admin can change a gauge or a logger's key", only_admins)
+
+    only_added = readings.all_old_rows(before.readings, _ => false)
+    tx.guard_rule("a stored reading is never changed or removed", only_added)
+
+    only_own_gauges = readings.all_changes(before.readings, ((gauge, _), _, _) => {
+      before.is_logger_of(tx.user_id, gauge)
+    })
+
+    tx.guard_rule("only a gauge's own logger can add readings to it", only_own_gauges)
   }
+}
+
+// Returns whether the caller signed in with the current key of this gauge's logger.
+pub fn State.is_logger_of(self, caller_id: Str, gauge_name: Str) -> Bool {
+  gauge = @gauges.get(gauge_name) else return false
+  key_id = @logger_keys.get(gauge.logger) else return false
+  caller_id == "key:{key_id}"  // This is how server/api_keys names a key's caller.
 }

@@ -1,0 +1,41 @@
+// These tests break each rule on purpose. The routes never do, so nothing else would notice if a
+// rule were weakened or removed.
+import time
+
+fn reading(width_mm: series.Millimeters) -> series.Reading {
+  series.Reading { taken_at: time.Timestamp.of(Moment.epoch()), width_mm }
+}
+
+// Returns whether the rules let this caller, who has no role, make this edit. At the start, pier-1
+// is north's gauge and has one reading.
+fn is_allowed(caller_id: Str, make_edit: fn(edit State)) -> Bool {
+  var before = State {}
+  before.gauges.put("pier-1", Gauge { bridge: "Mill Lane", logger: "north" })
+  before.logger_keys.put("north", "n")
+  before.logger_keys.put("south", "s")
+  before.readings.put(("pier-1", 1), reading(0.41))
+
+  var after = copy before, tx = saved_state.fake_tx(caller_id, Moment.epoch())
+  make_edit(edit after)
+  saved_state.run_rules(before, after, edit tx)
+  tx.broken_rule is none
+}
+
+test "only a gauge's own logger can add readings to it" {
+  expect is_allowed("key:n", state => state.readings.put(("pier-1", 2), reading(0.42)))
+  expect not is_allowed("key:n", state => state.readings.put(("pier-2", 2), reading(0.42)))
+  for other in ["key:s", "key:", "n", ""] {
+    expect not is_allowed(other, state => state.readings.put(("pier-1", 2), reading(0.42)))
+  }
+}
+
+test "not even its own logger can change or remove a reading" {
+  expect not is_allowed("key:n", state => state.readings.put(("pier-1", 1), reading(0.42)))
+  expect not is_allowed("key:n", state => state.readings.remove(("pier-1", 1)))
+}
+
+test "a logger can't give itself a gauge or another's key" {
+  stolen = Gauge { bridge: "Mill Lane", logger: "south" }
+  expect not is_allowed("key:s", state => state.gauges.put("pier-1", stolen))
+  expect not is_allowed("key:s", state => state.logger_keys.put("north", "s"))
+}

@@ -1,0 +1,37 @@
+// The route that loggers send their batches to.
+import error
+import json { Json }
+import server/http { Request, Response, SignedIn }
+import server/rules
+import server/verbs { Verbs }
+import ./series { Acknowledgment, Sent }
+import ./state { database, State }
+
+pub fn add_routes(edit router: http.Router<Text>) {
+  options = http.Options { caller_kinds: ["team_key"], max_body: 1 << 20 }
+  router.with(options, group => group.write("POST /gauges/:gauge/readings", upload))
+}
+
+// A batch is one change, which other loggers wait for.
+type BatchReadings = List<Sent> where it.size <= 5000, "must have at most 5000 readings"
+
+data Batch is Json { readings: BatchReadings }
+
+// The store syncs the change to disk before the acknowledgment is sent.
+fn upload(caller: SignedIn<Text>, request: Request, gauge: Str, batch: Batch) -> Response {
+  // Sequence numbers already make a resend safe. A replayed reply would report old readings as
+  // newly stored, and a logger that reused a key would have its new ones refused.
+  logger = rules.caller(caller).ignore_idempotency_key()
+  database.write(request, logger, (state, tx) => {
+    http.json_of(200, accept(edit state, tx.user_id, gauge, batch.readings))
+  })
+}
+
+// A gauge that isn't registered is refused as another logger's is, so a key can't probe for names.
+fn accept(edit state: State, caller_id: Str, gauge: Str, batch: [Sent]) -> Acknowledgment {
+  if not state.is_logger_of(caller_id, gauge) {
+    fail error.forbidden("this logger has no gauge of that name", code: "not_your_gauge")
+  }
+
+  series.merge(edit state.readings, gauge, batch)
+}

@@ -1,0 +1,100 @@
+import server/scenarios { TestClient, anonymous, count_writes_containing, power_loss, start }
+import ./scenes {
+  batch_of, enroll, fit_gauge, new_key, send_batch, signed_in, with_key, with_server,
+}
+
+with scenarios
+
+const stored_one = `{"stored":[1],"duplicates":[],"conflicts":[]}`
+
+fn north_logger() -> TestClient {
+  with_key("north", fit_gauge(signed_in("admin"), "pier-1", "north"))
+}
+
+test "a batch that's resent after a newer one and a power cut is recognized" {
+  with_server(() => {
+    north = north_logger()
+    expect send_batch(north, "pier-1", [(1, "0.41"), (2, "0.42")]).body
+      == `{"stored":[1,2],"duplicates":[],"conflicts":[]}`
+    expect send_batch(north, "pier-1", [(4, "0.44")]).body
+      == `{"stored":[4],"duplicates":[],"conflicts":[]}`
+
+    power_loss()
+    start([])
+    expect send_batch(north, "pier-1", [(1, "0.410"), (2, "0.5"), (3, "0.43"), (4, "0.44")]).body
+      == `{"stored":[3],"duplicates":[1,4],"conflicts":[2]}`
+  })
+}
+
+test "a batch with no new numbers writes nothing, even under an idempotency key" {
+  with_server(() => {
+    north = north_logger().with_header("idempotency-key", "k")
+    writes_at_first = count_writes_containing("pier-1")
+    expect send_batch(north, "pier-1", [(1, "0.41")]).body == stored_one
+    writes = count_writes_containing("pier-1")
+    expect writes > writes_at_first
+
+    expect send_batch(north, "pier-1", [(1, "0.41")]).body
+      == `{"stored":[],"duplicates":[1],"conflicts":[]}`
+    expect send_batch(north, "pier-1", [(1, "9")]).body
+      == `{"stored":[],"duplicates":[],"conflicts":[1]}`
+    expect send_batch(north, "pier-1", []).body == `{"stored":[],"duplicates":[],"conflicts":[]}`
+    expect count_writes_containing("pier-1") == writes
+  })
+}
+
+test "only a gauge's own logger can add to it" {
+  with_server(() => {
+    admin = signed_in("admin")
+    north = with_key("north", fit_gauge(admin, "pier-1", "north"))
+    south = with_key("south", fit_gauge(admin, "pier-2", "south"))
+    _ = enroll(admin, "eve")
+    for gauge in ["pier-1", "unregistered"] {
+      refused = send_batch(south, gauge, [(1, "9")])
+      expect refused.status() == 403 and refused.text_at("error") == "not_your_gauge"
+    }
+
+    for other in [
+      admin,
+      signed_in("eve"),
+      anonymous(),
+      with_key("forger", "key_" + "0".repeat(64)),
+    ] {
+      expect send_batch(other, "pier-1", [(1, "9")]).status() == 401
+    }
+
+    expect send_batch(north, "pier-1", [(1, "0.41")]).body == stored_one
+  })
+}
+
+test "the right to upload follows the gauge's logger, and that logger's current key" {
+  with_server(() => {
+    admin = signed_in("admin")
+    old_key = with_key("north", fit_gauge(admin, "pier-1", "north"))
+    north = with_key("north", new_key(admin, "north"))
+    expect send_batch(old_key, "pier-1", [(1, "9")]).status() == 401
+    expect send_batch(north, "pier-1", [(1, "0.41")]).body == stored_one
+
+    south = with_key("south", new_key(admin, "south"))
+    _ = admin.put("/gauges/pier-1", `{"bridge":"Mill Lane","logger":"south"}`)
+    expect send_batch(north, "pier-1", [(2, "9")]).status() == 403
+    expect send_batch(south, "pier-1", [(1, "0.41"), (2, "0.42")]).body
+      == `{"stored":[2],"duplicates":[1],"conflicts":[]}`
+
+    _ = admin.delete("/loggers/south/key")
+    expect send_batch(south, "pier-1", [(3, "9")]).status() == 401
+  })
+}
+
+test "a batch with one bad reading is refused whole, and nothing is rounded" {
+  with_server(() => {
+    north = north_logger()
+    for bad in [(-1, "1"), (1 << 53, "1"), (2, "0.1234567"), (2, "1e30"), (2, "null"), (2, "NaN")] {
+      expect send_batch(north, "pier-1", [(1, "0.41"), bad]).status() == 400
+    }
+
+    no_such_day = batch_of([(1, "0.41")]).replace("03-01", "02-30")
+    expect north.post("/gauges/pier-1/readings", no_such_day).status() == 400
+    expect send_batch(north, "pier-1", [(1, "0.41")]).body == stored_one
+  })
+}
