@@ -11,6 +11,7 @@ import server/members
 import server/saved_state
 import server/saved_state_disk
 import ./accounts
+import ./downloads
 import ./gauges
 import ./loggers
 import ./uploads
@@ -18,6 +19,7 @@ import ./state { admin_role, database }
 
 fn add_routes(edit router: http.Router<Text>) {
   accounts.add_routes(edit router)
+  downloads.add_routes(edit router)
   gauges.add_routes(edit router)
   loggers.add_routes(edit router)
   uploads.add_routes(edit router)

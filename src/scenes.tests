@@ -1,4 +1,5 @@
 // Steps that the scenes share. A scene runs the real server on a simulated network, disk and clock.
+import csv
 import json
 import server/scenarios { Reply, TestClient, anonymous, as_user }
 import ./main
@@ -51,3 +52,12 @@ pub fn batch_of(readings: [(Int, Str)]) -> Text {
 pub fn send_batch(logger: TestClient, gauge: Str, readings: [(Int, Str)]) -> Reply {
   logger.post("/gauges/{gauge}/readings", batch_of(readings))
 }
+
+// Downloads a gauge's sheet, and returns each row's number and width.
+pub fn series_seen_by(person: TestClient, gauge: Str, query: Str = "") -> List<(Int, Text)> {
+  reply = person.get("/gauges/{gauge}/readings.csv{query}")
+  expect reply.status() == 200
+  csv.decode<SheetRow>(reply.body, ',').map(row => (row.seq, copy row.width_mm))
+}
+
+data SheetRow is csv.Csv { seq: Int, width_mm: Text }

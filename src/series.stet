@@ -3,8 +3,10 @@ import json { Json }
 import time
 import server/store
 
-// A reading's number in its gauge's series. The limit keeps it exact in any JSON reader.
-pub type Seq = Int where 0 <= it < 1 << 53
+pub const last_seq = (1 << 53) - 1  // Some JSON readers would round a larger number.
+
+// A reading's number in its gauge's series.
+pub type Seq = Int where 0 <= it <= last_seq
 
 // It may be negative, since a gauge measures from wherever it was zeroed.
 pub type Millimeters = Decimal(6)
