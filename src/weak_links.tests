@@ -1,7 +1,9 @@
 // Uploads from loggers that half-close, stall and resend, to a server that's stopped meanwhile.
+import json
 import tasks
 import server/fakes
 import server/scenarios { kill, power_loss, send_sigterm, set_disk_fault, start, wait }
+import ./series { Acknowledgment }
 import ./scenes {
   batch_of, fit_gauge, send_batch, series_seen_by, signed_in, with_key, with_server,
 }
@@ -111,4 +113,103 @@ fn Stop.run(self) {
     :kill => kill()
     :power_loss => power_loss()
   }
+}
+
+// These overlap. The last is a resend of the first, and the second disputes number 2.
+const racing_batches: [[(Int, Str)]] = [
+  [(1, "0.41"), (2, "0.42")],
+  [(3, "0.43"), (2, "0.99")],
+  [(1, "0.41"), (2, "0.42")],
+]
+
+fn race(key: Str) -> List<Acknowledgment?> {
+  tasks.map_index(racing_batches.size, i => {
+    reply = try send_and_half_close(request_text(key, batch_of(racing_batches[i])))
+    json.decode<Acknowledgment>(reply) catch e { panic("a 200 has an acknowledgment: {e}") }
+  })
+}
+
+// Checks each acknowledgment against the series that an engineer sees.
+fn expect_truthful(acknowledgments: [Acknowledgment?], rows: [(Int, Text)]) {
+  for i, batch in racing_batches {
+    acknowledgment = acknowledgments[i] else continue
+    expect (acknowledgment.stored + acknowledgment.duplicates + acknowledgment.conflicts).sorted()
+      == batch.map(((seq, _)) => seq).sorted()
+    for (seq, width) in batch {
+      kept = rows.first_where(row => row.0 == seq) else panic("acknowledged reading {seq} is lost")
+      expect acknowledgment.conflicts.has(seq) == (kept.1 != width)
+    }
+  }
+}
+
+fn all_stored(acknowledgments: [Acknowledgment?]) -> List<Int> {
+  acknowledgments.flat_map(it => it?.stored else []).sorted()
+}
+
+test "when overlapping batches race, each number is reported as stored exactly once" {
+  with_server(() => {
+    admin = signed_in("admin")
+    key = fit_gauge(admin, "pier-1", "north")
+    acknowledgments = simulate(only: [], () => race(key))
+    expect acknowledgments.all(it => it is not none) and all_stored(acknowledgments) == [1, 2, 3]
+    expect_truthful(acknowledgments, series_seen_by(admin, "pier-1"))
+  })
+}
+
+// This runs many times, with a crash, a power cut, a full disk or a failed sync at each write.
+test "whatever fails, acknowledged readings are kept, and resending completes the series" {
+  with_server(() => {
+    admin = signed_in("admin")
+    key = fit_gauge(admin, "pier-1", "north")
+    first_tries = simulate(() => race(key))
+    survivors = series_seen_by(admin, "pier-1")
+    expect_truthful(first_tries, survivors)
+
+    // Each batch was saved whole or not at all.
+    numbers = survivors.map(row => row.0)
+    expect numbers == [] or numbers == [1, 2] or numbers == [2, 3] or numbers == [1, 2, 3]
+
+    // A resend may be acknowledged without any write, so what it found has to be durable too.
+    resends = race(key)
+    power_loss()
+    start([])
+    rows = series_seen_by(admin, "pier-1")
+    expect resends.all(it => it is not none) and rows.map(row => row.0) == [1, 2, 3]
+    expect all_stored(resends) == [1, 2, 3].filter(seq => not numbers.has(seq))
+    expect survivors.all(row => rows.has(row))
+    expect_truthful(resends, rows)
+  })
+}
+
+test "acknowledged readings survive a stop that races with their uploads" {
+  with_server(() => {
+    admin = signed_in("admin")
+    key = fit_gauge(admin, "pier-1", "north")
+    stop = each(Stop.all)
+    set_disk_fault(:slow(10ms))
+
+    // The loggers connect after 10 ms, so the stop comes before, during or after each sync.
+    delay = 3ms * each(0..16)
+    (acknowledgments, _) = tasks.all(
+      () => race(key),
+      () => {
+        wait(delay)
+        stop.run()
+      },
+    )
+
+    power_loss()
+    start([])
+    expect_truthful(acknowledgments, series_seen_by(admin, "pier-1"))
+  })
+}
+
+test "a batch that a full disk refuses isn't acknowledged, and can be resent" {
+  with_server(() => {
+    north = with_key("north", fit_gauge(signed_in("admin"), "pier-1", "north"))
+    set_disk_fault(:full)
+    expect send_batch(north, "pier-1", two_readings).status() == 507
+    set_disk_fault(:ok)
+    expect send_batch(north, "pier-1", two_readings).body == both_stored
+  })
 }
