@@ -1,0 +1,49 @@
+// These tests find each route by themselves, including any that's added later.
+import json
+import server/access_test { Customer }
+import server/request_search
+import server/scenarios
+import ./scenes { enroll, fit_gauge, send_batch, signed_in, with_key, with_server }
+
+with scenarios
+
+// What the server keeps apart is loggers. The admin and the engineers may see every gauge.
+fn set_up_logger(name: Str) -> Customer {
+  admin = signed_in("admin")
+  _ = enroll(admin, "{name}-engineer")
+  password = "{name}-engineer password"
+  change = json.object().put("password", password).put("new_password", password).finish()
+  changed = signed_in("{name}-engineer").put("/password", change)
+  engineer = scenarios.as_user("{name}-engineer").with_login(changed)
+  logger = with_key(name, fit_gauge(admin, "{name}-gauge", name))
+  expect send_batch(logger, "{name}-gauge", [(1, "0.41"), (2, "0.42")]).status() == 200
+  Customer {
+    people: [logger],
+    staff: [admin, engineer],
+    staff_only: [
+      "/engineers/*",
+      "/loggers/*",
+      "/gauges",
+      "/gauges/:gauge",
+      "/gauges/:gauge/readings.csv",
+      "/password",
+      "/logout",
+    ],
+    refused: [
+      (logger, "/* except /gauges/:gauge/readings /login /healthz"),
+      (engineer, "POST PUT DELETE /gauges/*"),
+      (engineer, "/loggers/*"),
+      (engineer, "/engineers/*"),
+    ],
+  }
+}
+
+test "each route keeps loggers apart" {
+  set_time_limit(5m)
+  access_test.run(with_server, set_up_logger)
+}
+
+// This sends generated requests, and fails if one breaks a rule, causes a panic or gets a 500.
+test "no sequence of requests breaks a rule" (seed: request_search.Seed) {
+  request_search.run(with_server, seed, set_up_logger)
+}

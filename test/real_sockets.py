@@ -1,0 +1,121 @@
+#!/usr/bin/env python3
+"""Tries the built server with what a simulation can't show: real half-closed sockets, real
+signals, and the largest batches."""
+import csv
+import io
+import json
+import os
+import signal
+import socket
+import subprocess
+import urllib.request
+from concurrent.futures import ThreadPoolExecutor
+
+LARGEST_BATCH = 5000
+LARGEST_BODY = 1 << 20
+LOGIN = {"name": "admin", "password": "a long password"}
+
+
+def start():
+    settings = {"ADMIN_NAME": LOGIN["name"], "ADMIN_PASSWORD": LOGIN["password"]}
+    process = subprocess.Popen(
+        [os.environ["PROGRAM"]], env=os.environ | settings, stdout=subprocess.PIPE
+    )
+    assert process.stdout.readline(), "the server didn't start"
+    return process
+
+
+def call(path, body=None, token=None):
+    headers = {"content-type": "application/json"}
+    if token:
+        headers["authorization"] = f"Bearer {token}"
+    data = None if body is None else json.dumps(body).encode()
+    request = urllib.request.Request(os.environ["URL"] + path, data, headers)
+    with urllib.request.urlopen(request, timeout=60) as reply:
+        return reply.read().decode("utf-8-sig")
+
+
+def width_of(seq):
+    return f"{seq}.5"
+
+
+def upload(gauge, key, numbers, body_size=0):
+    """Sends a batch and half-closes. Returns the status and the body, or None if no reply came."""
+    time_field = '"taken_at":"2027-03-01T08:00:00Z"'
+    readings = ",".join(f'{{"seq":{n},{time_field},"width_mm":{width_of(n)}}}' for n in numbers)
+    body = f'{{"readings":[{readings}]}}'.ljust(body_size)
+    head = (
+        f"POST /gauges/{gauge}/readings HTTP/1.1\r\nhost: 127.0.0.1\r\n"
+        f"authorization: Bearer {key}\r\ncontent-type: application/json\r\n"
+        f"content-length: {len(body)}\r\n\r\n"
+    )
+    try:
+        with socket.create_connection(("127.0.0.1", int(os.environ["PORT"])), 60) as link:
+            link.sendall((head + body).encode())
+            link.shutdown(socket.SHUT_WR)
+            reply = link.makefile("rb").read()
+        return int(reply.split()[1]), json.loads(reply.partition(b"\r\n\r\n")[2])
+    except (OSError, IndexError, ValueError):
+        return None
+
+
+def numbers_in_sheet(gauge, token):
+    rows = list(csv.DictReader(io.StringIO(call(f"/gauges/{gauge}/readings.csv", token=token))))
+    assert all(row["width_mm"] == width_of(row["seq"]) for row in rows)
+    return [int(row["seq"]) for row in rows]
+
+
+def fit_gauge(name, token):
+    call("/gauges", {"name": name, "bridge": "Mill Lane", "logger": name}, token)
+    return json.loads(call(f"/loggers/{name}/key", {}, token))["key"]
+
+
+def check_largest_batch(token):
+    key = fit_gauge("large", token)
+    numbers = list(range(LARGEST_BATCH))
+    assert upload("large", key, range(LARGEST_BATCH + 1))[0] == 400
+    assert upload("large", key, numbers, LARGEST_BODY + 1)[0] == 413
+    assert upload("large", key, numbers, LARGEST_BODY) == (
+        200,
+        {"stored": numbers, "duplicates": [], "conflicts": []},
+    )
+    assert numbers_in_sheet("large", token) == numbers
+
+
+def check_stop_during_uploads(token, stop):
+    global server
+    gauge = stop.name
+    key = fit_gauge(gauge, token)
+
+    # The newest batch goes first.
+    batches = [list(range(n * LARGEST_BATCH, (n + 1) * LARGEST_BATCH)) for n in range(24)][::-1]
+    with ThreadPoolExecutor(4) as loggers:
+        tries = [loggers.submit(upload, gauge, key, batch) for batch in batches]
+        assert tries[5].result()[0] == 200
+        server.send_signal(stop)
+        exit_code = server.wait(30)
+    assert exit_code == (0 if stop == signal.SIGTERM else -stop), exit_code
+
+    server = start()
+    survivors = set(numbers_in_sheet(gauge, token))
+    for batch, first_try in zip(batches, tries):
+        was_kept = batch[0] in survivors
+        if first_try.result() and first_try.result()[0] == 200:
+            assert was_kept and first_try.result()[1]["stored"] == batch
+        stored, duplicates = ([], batch) if was_kept else (batch, [])
+        assert upload(gauge, key, batch) == (
+            200,
+            {"stored": stored, "duplicates": duplicates, "conflicts": []},
+        )
+    assert numbers_in_sheet(gauge, token) == list(range(len(batches) * LARGEST_BATCH))
+
+
+server = start()
+try:
+    admin_token = json.loads(call("/login", LOGIN))["token"]
+    check_largest_batch(admin_token)
+    check_stop_during_uploads(admin_token, signal.SIGKILL)
+    check_stop_during_uploads(admin_token, signal.SIGTERM)
+finally:
+    server.kill()
+    server.wait()
