@@ -9,7 +9,10 @@ import ./series { Seq }
 import ./state { database }
 
 pub fn add_routes(edit router: http.Router<Text>) {
-  router.with(exports.long, group => group.stream("GET /gauges/:gauge/readings.csv", download))
+  // The whole sheet is written before any is sent, which for a full gauge is more work than an
+  // export is usually allowed.
+  options = http.Options { ..exports.long, cpu: 60s }
+  router.with(options, group => group.stream("GET /gauges/:gauge/readings.csv", download))
 }
 
 // The first and last numbers to include, since a series may outgrow a spreadsheet.

@@ -17,21 +17,36 @@ type BatchReadings = List<Sent> where it.size <= 5000, "must have at most 5000 r
 
 data Batch is Json { readings: BatchReadings }
 
+// This keeps one faulty logger from filling the disk. It's a reading a minute for 19 years.
+const max_readings_per_gauge = 10_000_000
+
 // The store syncs the change to disk before the acknowledgment is sent.
 fn upload(caller: SignedIn<Text>, request: Request, gauge: Str, batch: Batch) -> Response {
   // Sequence numbers already make a resend safe. A replayed reply would report old readings as
   // newly stored, and a logger that reused a key would have its new ones refused.
   logger = rules.caller(caller).ignore_idempotency_key()
   database.write(request, logger, (state, tx) => {
-    http.json_of(200, accept(edit state, tx.user_id, gauge, batch.readings))
+    http.json_of(200, accept(edit state, tx.user_id, gauge, batch.readings, max_readings_per_gauge))
   })
 }
 
 // A gauge that isn't registered is refused as another logger's is, so a key can't probe for names.
-fn accept(edit state: State, caller_id: Str, gauge: Str, batch: [Sent]) -> Acknowledgment {
+// The caller's change has to be discarded if this fails, as `database.write` does.
+fn accept(
+  edit state: State,
+  caller_id: Str,
+  gauge: Str,
+  batch: [Sent],
+  quota: Int,
+) -> Acknowledgment {
   if not state.is_logger_of(caller_id, gauge) {
     fail error.forbidden("this logger has no gauge of that name", code: "not_your_gauge")
   }
 
-  series.merge(edit state.readings, gauge, batch)
+  acknowledgment = series.merge(edit state.readings, gauge, batch)
+  if not acknowledgment.stored.is_empty() and state.readings.count_under(gauge) > quota {
+    fail error.conflict("a gauge may have at most {quota} readings", code: "gauge_full")
+  }
+
+  acknowledgment
 }

@@ -1,4 +1,5 @@
 import server/scenarios { TestClient, anonymous, count_writes_containing, power_loss, start }
+import ./state
 import ./scenes {
   batch_of, enroll, fit_gauge, new_key, send_batch, signed_in, with_key, with_server,
 }
@@ -97,4 +98,21 @@ test "a batch with one bad reading is refused whole, and nothing is rounded" {
     expect north.post("/gauges/pier-1/readings", no_such_day).status() == 400
     expect send_batch(north, "pier-1", [(1, "0.41")]).body == stored_one
   })
+}
+
+test "a full gauge refuses new numbers, but still acknowledges a resend" {
+  var current = State {}
+  for gauge in ["pier-1", "pier-10"] {
+    current.gauges.put(gauge, state.Gauge { bridge: "Mill Lane", logger: "north" })
+  }
+
+  current.logger_keys.put("north", "n")
+  three = json.decode<Batch>(batch_of([(1, "0.41"), (2, "0.42"), (3, "0.43")])).readings
+  expect accept(edit current, "key:n", "pier-10", three[..2], quota: 2).stored == [1, 2]
+  expect accept(edit current, "key:n", "pier-1", three[..2], quota: 2).stored == [1, 2]
+  expect accept(edit current, "key:n", "pier-1", three[..2], quota: 1).duplicates == [1, 2]
+  expect accept(edit current, "key:n", "pier-1", three, quota: 2) fails error.Error {
+    status: 409,
+    ..,
+  }
 }

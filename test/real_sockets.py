@@ -110,12 +110,17 @@ def check_stop_during_uploads(token, stop):
     assert numbers_in_sheet(gauge, token) == list(range(len(batches) * LARGEST_BATCH))
 
 
-server = start()
-try:
-    admin_token = json.loads(call("/login", LOGIN))["token"]
-    check_largest_batch(admin_token)
-    check_stop_during_uploads(admin_token, signal.SIGKILL)
-    check_stop_during_uploads(admin_token, signal.SIGTERM)
-finally:
-    server.kill()
-    server.wait()
+def log_in():
+    return json.loads(call("/login", LOGIN))["token"]
+
+
+if __name__ == "__main__":
+    server = start()
+    try:
+        admin_token = log_in()
+        check_largest_batch(admin_token)
+        check_stop_during_uploads(admin_token, signal.SIGKILL)
+        check_stop_during_uploads(admin_token, signal.SIGTERM)
+    finally:
+        server.kill()
+        server.wait()
