@@ -8,7 +8,9 @@ import ./series { Acknowledgment, Sent }
 import ./state { database, State }
 
 pub fn add_routes(edit router: http.Router<Text>) {
-  options = http.Options { caller_kinds: ["team_key"], max_body: 1 << 20 }
+  // A busy server skips a queued write whose client has left, and it can't tell that from a
+  // half-close. `:finish` has it run the write anyway.
+  options = http.Options { caller_kinds: ["team_key"], max_body: 1 << 20, slow: :finish }
   router.with(options, group => group.write("POST /gauges/:gauge/readings", upload))
 }
 

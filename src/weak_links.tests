@@ -213,3 +213,16 @@ test "a batch that a full disk refuses isn't acknowledged, and can be resent" {
     expect send_batch(north, "pier-1", two_readings).body == both_stored
   })
 }
+
+// A busy server skips queued writes whose clients have left, and a half-close looks like leaving.
+test "loggers that half-close are all acknowledged when they have to queue" {
+  with_server(() => {
+    key = fit_gauge(signed_in("admin"), "pier-1", "north")
+    set_disk_fault(:slow(2s))
+    acknowledgments = tasks.map_index(800, seq => {
+      send_and_half_close(request_text(key, batch_of([(seq, "0.41")])))
+    })
+
+    expect acknowledgments.count(it => it is none) == 0
+  })
+}
