@@ -44,18 +44,27 @@ pub State is saved_state.Stored {
     tx.guard_rule("only an admin can change a gauge or a logger's key", only_admins)
 
     only_added = readings.all_old_rows(before.readings, _ => false)
-    tx.guard_rule("a stored reading is never changed or removed", only_added)
+    kept_only_added = tx.keeps_rule("a stored reading is never changed or removed", only_added)
+    proved require kept_only_added
 
     only_own_gauges = readings.all_changes(before.readings, ((gauge, _), _, _) => {
       before.is_logger_of(tx.user_id, gauge)
     })
 
-    tx.guard_rule("only a gauge's own logger can add readings to it", only_own_gauges)
+    kept_only_own_gauges =
+      tx.keeps_rule("only a gauge's own logger can add readings to it", only_own_gauges)
+    proved require kept_only_own_gauges
   }
 }
 
 // Returns whether the caller signed in with the current key of this gauge's logger.
 pub fn State.is_logger_of(self, caller_id: Str, gauge_name: Str) -> Bool {
+  // The rule and the route both call this, so no other claim would notice a mistake in it.
+  claim result
+    == (@gauges.row(gauge_name) is some(registered)
+      and @logger_keys.row(registered.logger) is some(id)
+      and caller_id == "key:{id}")
+
   gauge = @gauges.get(gauge_name) else return false
   key_id = @logger_keys.get(gauge.logger) else return false
   caller_id == "key:{key_id}"  // This is how server/api_keys names a key's caller.
