@@ -23,3 +23,25 @@
 6. Only a gauge's own logger can add readings to it.
 7. A logger that half-closes its connection still gets its acknowledgment, and an upload that is cut
    off stores nothing.
+
+## Other rules that a user would notice
+
+- A gauge's or logger's name is 1 to 64 ASCII letters, digits, `-` or `_`, and case matters. A bridge's
+  is up to 200 bytes. A gauge can't be renamed or removed.
+- A sequence number is 0 to 2^53 - 1, and a series may have gaps.
+- A width is in millimeters, may be negative, and has at most six decimal places. Nothing is rounded.
+- `taken_at` is an RFC 3339 time, and sheets show it in UTC. It isn't compared with the server's
+  clock, so a logger whose clock is wrong loses no readings.
+- One bad reading or unknown field gets the whole batch a 400. An empty batch is acknowledged.
+- An acknowledgment's lists are in the batch's order. A number that comes twice in a batch counts as
+  resent, and so can be in more than one list.
+- A conflict is reported only to the logger. The value that lost isn't kept.
+- An upload ignores an `idempotency-key` header.
+- A gauge that isn't registered gets the same 403 `not_your_gauge` as another logger's.
+- A gauge holds up to 10 million readings. A batch that would take it past that is refused whole, with
+  409 `gauge_full`.
+- A logger's key can only upload. Issuing one needs the admin's password, unless they logged in during
+  the last ten minutes.
+- A gauge that's handed to another logger keeps its series, and the old logger is refused from then on.
+- Nobody can sign up or reset a password. An admin removes the engineer and adds them again. To get
+  another admin, start the server with a new `ADMIN_NAME`. An admin can't be removed.

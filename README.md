@@ -1,4 +1,78 @@
 # Crack gauge reading ingest
 
 An HTTP service that takes batches of readings from the loggers on bridges' crack gauges, and gives
-engineers each gauge's series as a spreadsheet.
+engineers each gauge's series as a spreadsheet. Loggers may half-close their connections, and may
+send batches again and in any order.
+
+## Running it
+
+    stet build
+    ADMIN_NAME=admin ADMIN_PASSWORD='a long password' tmp/main
+
+It listens on `HOST` and `PORT` (127.0.0.1:8080), and keeps its data in the folder `DATA` (data). To
+deploy it, put a TLS proxy in front, and set `STET_BEHIND_PROXY=https` and `HOSTS` to its names. The
+proxy has to tolerate half-closed clients too.
+
+Log in, register a gauge, and issue its logger a key. Use the replies' `token` and `key` as TOKEN and
+KEY.
+
+    curl 127.0.0.1:8080/login --json '{"name": "admin", "password": "a long password"}'
+    curl 127.0.0.1:8080/gauges -H "Authorization: Bearer $TOKEN" \
+      --json '{"name": "pier-1", "bridge": "Mill Lane", "logger": "north"}'
+    curl 127.0.0.1:8080/loggers/north/key -H "Authorization: Bearer $TOKEN" \
+      --json '{"password": "a long password"}'
+
+Upload a batch as that logger, and download the series:
+
+    curl 127.0.0.1:8080/gauges/pier-1/readings -H "Authorization: Bearer $KEY" \
+      --json '{"readings": [{"seq": 1, "taken_at": "2027-01-07T08:00:00Z", "width_mm": 0.41}]}'
+    curl 127.0.0.1:8080/gauges/pier-1/readings.csv -H "Authorization: Bearer $TOKEN"
+
+The acknowledgment is `{"stored":[1],"duplicates":[],"conflicts":[]}`. `stored` has the numbers that
+were new, `duplicates` those that were already there with the same value, and `conflicts` those that
+were there with another value, which is kept. After a 200, the logger may forget the batch. After
+anything else, it has to keep the batch, which is always safe to send again.
+
+| Route | Who | What it does |
+|-|-|-|
+| `POST /gauges/:gauge/readings` | its logger | Merges a batch of up to 5,000 readings and 1 MiB |
+| `GET /gauges/:gauge/readings.csv` | engineer, admin | The series. `?from=` and `?through=` narrow it by number |
+| `GET /gauges` | engineer, admin | 200 gauges. Pass its `next` as `?from=` for more |
+| `POST /gauges` | admin | Registers `{name, bridge, logger}` |
+| `PUT /gauges/:gauge` | admin | Changes `{bridge, logger}` |
+| `POST /loggers/:logger/key` | admin | Issues a key, which ends the old one and is shown only once |
+| `DELETE /loggers/:logger/key` | admin | Revokes the key |
+| `GET /loggers` | admin | The loggers that have keys |
+| `POST /engineers` | admin | Adds `{name, password}` |
+| `GET /engineers`, `DELETE /engineers/:id` | admin | Lists engineers, or removes one |
+| `POST /login`, `POST /logout` | engineer, admin | Begins a session with `{name, password}`, or ends it |
+| `PUT /password` | engineer, admin | Takes `{password, new_password}`, and returns a new token |
+| `GET /healthz` | anyone | Whether it's serving |
+
+NOTES.md has the other limits, and the questions that the spec leaves open.
+
+## What's proved, and what's tested
+
+**Proved,** taking the store library's word for how its tables behave:
+
+- Merging a batch gives a gauge the union of its numbers and the batch's. A new number gets the first
+  value that was sent for it, and other gauges are left alone.
+- Merging a batch with no new numbers changes no readings.
+- A merge reports as `stored` exactly the numbers that the series gained, once each, and as
+  `conflicts` exactly those sent with a value that the series doesn't have. A number in `duplicates`
+  was sent with the value that the series has, and every number of the batch is reported.
+- No route changes or removes a stored reading.
+- No route adds a reading unless its caller has the key that's on record for that gauge's logger.
+  Recognizing a key, and keeping that record, are only tested.
+
+**Checked on every change:** those last two again, and that only an admin changes a gauge or a key.
+
+**Only tested:**
+
+- Acknowledged readings survive kills, shutdowns, power cuts and disk faults, in simulation, and
+  SIGKILL and SIGTERM on the built program. A batch is saved whole or not at all.
+- A logger that half-closes gets its acknowledgment, even from a busy server, and an upload that's cut
+  off stores nothing.
+- Reading a batch's JSON, passing it to the merge, and sending the acknowledgment.
+- The sheet has the series in order, with each number once.
+- Who may use each route, and the limits. slow/full_gauge.py fills a gauge to its quota and downloads it.
