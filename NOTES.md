@@ -45,3 +45,5 @@
 - A gauge that's handed to another logger keeps its series, and the old logger is refused from then on.
 - Nobody can sign up or reset a password. An admin removes the engineer and adds them again. To get
   another admin, start the server with a new `ADMIN_NAME`. An admin can't be removed.
+- A sheet has every reading that was stored before its download began. Of a batch that arrives during
+  the download, it may have all, some or none.

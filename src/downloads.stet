@@ -1,45 +1,44 @@
 // A gauge's series as a spreadsheet, for engineers.
 import csv
 import error
-import server/exports
-import server/http { SignedIn }
+import server/http { Request, SignedIn }
 import server/sheets
 import server/verbs { Verbs }
-import ./series { Seq }
+import ./series { Reading, Seq }
 import ./state { database }
 
 pub fn add_routes(edit router: http.Router<Text>) {
-  // The whole sheet is written before any is sent, which for a full gauge is more work than an
-  // export is usually allowed.
-  options = http.Options { ..exports.long, cpu: 60s }
-  router.with(options, group => group.stream("GET /gauges/:gauge/readings.csv", download))
+  router.stream("GET /gauges/:gauge/readings.csv", download)
 }
 
 // The first and last numbers to include, since a series may outgrow a spreadsheet.
 data Span is http.Query { from: Seq = 0, through: Seq = series.last_seq }
 
-// The sheet shows the series at one moment, so it never has part of a batch.
-fn download(caller: SignedIn<Text>, edit out: http.Stream, gauge: Str, span: Span) {
-  snapshot = database.state()
-  if not snapshot.gauges.has(gauge) { fail error.not_found() }
+const rows_per_page = 2000
 
-  var sheet = csv.Writer.for_people(',')
-  sheet.write_row(["seq", "taken_at", "width_mm"])
-  sheets.send(
-    database.upload_folder().path,
-    caller.id,
-    exports.File { name: "{gauge}.csv" },
-    take sheet,
-    snapshot,
-    (state, rows) => {
-      wanted = state.readings.all().from((gauge, span.from)).through((gauge, span.through))
-      rows.of(wanted, ((_, seq), reading, cells) => {
-        cells.write_cell("{seq}")
-        cells.write_cell("{reading.taken_at}")
-        cells.write_cell(reading.width_mm.text().without_trailing_zeros())
+// Each page is a new read, so a slow client doesn't hold an old version of the store. Readings
+// never change, so the sheet still has every one that was stored before the download began.
+fn download(_: SignedIn<Text>, edit out: http.Stream, request: Request, gauge: Str, span: Span) {
+  if not database.state().gauges.has(gauge) { fail error.not_found() }
+
+  out.send_with(http.bytes(200, sheets.content_type, []).as_attachment("{gauge}.csv"), to => {
+    var sheet = csv.Writer.for_people(','), next: Int = span.from
+    to.add("\u{feff}")  // This tells Excel that the file is UTF-8.
+    sheet.write_row(["seq", "taken_at", "width_mm"])
+    loop {
+      page = database.read(request, state => {
+        rest = state.readings.all().from((gauge, next)).through((gauge, span.through))
+        rest.limit(rows_per_page).to_list()
       })
-    },
-    () => database.members().get(caller.id) is not none,
-    edit out,
-  )
+
+      for ((_, seq), reading) in page { sheet.write_row(cells_of(seq, reading)) }
+      to.add(sheet.take_text())
+      ((_, last_sent), _) = page.last() else break
+      next = last_sent + 1
+    }
+  })
+}
+
+fn cells_of(seq: Int, reading: Reading) -> List<Text> {
+  ["{seq}", "{reading.taken_at}", reading.width_mm.text().without_trailing_zeros()]
 }

@@ -60,3 +60,16 @@ test "a stranger and a logger get no sheet, and an unknown gauge has none" {
     expect admin.get("/gauges/pier-2/readings.csv").status() == 404
   })
 }
+
+test "no reading is skipped or repeated where one page ends and the next begins" {
+  with_server(() => {
+    admin = signed_in("admin")
+    north = with_key("north", fit_gauge(admin, "pier-1", "north"))
+    readings = List.filled_by(rows_per_page + 1, seq => (seq, "0.41"))
+    expect send_batch(north, "pier-1", readings).status() == 200
+    for from in [0, 1] {
+      seen = series_seen_by(admin, "pier-1", "?from={from}")
+      expect seen.map(row => row.0) == readings[from..].map(row => row.0)
+    }
+  })
+}
