@@ -24,6 +24,7 @@ test "an engineer's sheet has one gauge's readings, in order and exactly as they
     sheet = signed_in("eve").get("/gauges/pier-1/readings.csv")
     expect sheet.header("content-type") == sheets.content_type
     expect sheet.header("content-disposition").contains("pier-1.csv")
+    expect sheet.body.starts_with("\u{feff}")
 
     // Which cells get quotes is up to the CSV library, so this compares the cells.
     expect csv.rows(sheet.body, ',').map(cells => cells.join(",")) == [

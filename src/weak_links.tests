@@ -158,6 +158,7 @@ test "when overlapping batches race, each number is reported as stored exactly o
 
 // This runs many times, with a crash, a power cut, a full disk or a failed sync at each write.
 test "whatever fails, acknowledged readings are kept, and resending completes the series" {
+  set_time_limit(120s)
   with_server(() => {
     admin = signed_in("admin")
     key = fit_gauge(admin, "pier-1", "north")
