@@ -27,6 +27,41 @@ test "a batch that's resent after a newer one and a power cut is recognized" {
   })
 }
 
+test "a resent time is compared as an instant, however it's written" {
+  with_server(() => {
+    north = north_logger()
+    expect send_batch(north, "pier-1", [(1, "0.41")]).body == stored_one
+
+    // The resends are then compared with what was read back from the disk.
+    power_loss()
+    start([])
+    for same_instant in [
+      "2027-03-01T10:00:00+02:00",
+      "2027-03-01T13:45:00+05:45",
+      "2027-02-28T23:00:00-09:00",
+      "2027-03-01T08:00:00-00:00",
+      "2027-03-01T08:00:00.000000000Z",
+    ] {
+      expect resend_taken_at(north, same_instant) == `{"stored":[],"duplicates":[1],"conflicts":[]}`
+    }
+
+    for other_instant in [
+      "2027-03-01T08:00:00+02:00",
+      "2027-03-01T08:00:00.000000001Z",
+      "9999-12-31T23:59:59Z",
+    ] {
+      expect resend_taken_at(north, other_instant)
+        == `{"stored":[],"duplicates":[],"conflicts":[1]}`
+    }
+  })
+}
+
+fn resend_taken_at(logger: TestClient, taken_at: Str) -> Text {
+  batch = batch_of([(1, "0.41")]).replace("2027-03-01T08:00:00Z", taken_at)
+  expect batch.contains(taken_at)
+  logger.post("/gauges/pier-1/readings", batch).body
+}
+
 test "a batch with no new numbers writes nothing, even under an idempotency key" {
   with_server(() => {
     north = north_logger().with_header("idempotency-key", "k")
@@ -96,6 +131,12 @@ test "a batch with one bad reading is refused whole, and nothing is rounded" {
 
     no_such_day = batch_of([(1, "0.41")]).replace("03-01", "02-30")
     expect north.post("/gauges/pier-1/readings", no_such_day).status() == 400
+    no_offset = batch_of([(1, "0.41")]).replace("00Z", "00")
+    expect north.post("/gauges/pier-1/readings", no_offset).status() == 400
+
+    // To skip a field would be to acknowledge something that wasn't kept.
+    unknown_field = batch_of([(1, "0.41")]).replace(`"seq"`, `"celsius":4,"seq"`)
+    expect north.post("/gauges/pier-1/readings", unknown_field).status() == 400
     expect send_batch(north, "pier-1", [(1, "0.41")]).body == stored_one
   })
 }
