@@ -2,7 +2,9 @@
 import json
 import tasks
 import server/fakes
-import server/scenarios { kill, power_loss, send_sigterm, set_disk_fault, start, wait }
+import server/scenarios {
+  close, kill, power_loss, send_sigterm, set_disk_fault, start, wait, write,
+}
 import ./series { Acknowledgment }
 import ./scenes {
   batch_of, fit_gauge, send_batch, series_seen_by, signed_in, with_key, with_server,
@@ -14,16 +16,36 @@ const two_readings: [(Int, Str)] = [(1, "0.41"), (2, "0.42")]
 const both_stored = `{"stored":[1,2],"duplicates":[],"conflicts":[]}`
 const both_duplicates = `{"stored":[],"duplicates":[1,2],"conflicts":[]}`
 
-fn request_text(key: Str, body: Str) -> Text {
+// How a request says where its body ends.
+type Framing = content_length | chunked | chunked_with_trailer
+
+fn request_text(key: Str, body: Str, framing: Framing = :content_length) -> Text {
+  (framing_header, framed_body) = match framing {
+    :content_length => ("content-length: {body.size}", "{body}")
+    :chunked => ("transfer-encoding: chunked", "{in_chunks(body)}0\r\n\r\n")
+    :chunked_with_trailer =>
+      ("transfer-encoding: chunked", "{in_chunks(body)}0\r\nx-rssi: 9\r\n\r\n")
+  }
+
   head = [
     "POST /gauges/pier-1/readings HTTP/1.1",
     "host: 127.0.0.1",
     "authorization: Bearer {key}",
     "content-type: application/json",
-    "content-length: {body.size}",
+    framing_header,
   ]
 
-  "{head.join("\r\n")}\r\n\r\n{body}"
+  "{head.join("\r\n")}\r\n\r\n{framed_body}"
+}
+
+fn in_chunks(body: Str) -> Text {
+  var chunks = ""
+  for at in 0..body.size by 50 {
+    chunk = body[at..].first_bytes(50)
+    chunks.add("{chunk.size.to_radix(16, 1)}\r\n{chunk}\r\n")
+  }
+
+  chunks
 }
 
 // Sends `text` as a logger does, and returns the acknowledgment if one comes.
@@ -40,7 +62,8 @@ test "a logger that half-closes gets its acknowledgment, however slow it or the 
     read_delay = each(0s, 45s)
 
     // The larger body is over the server's general limit, and so is read after sign-in.
-    text = request_text(key, batch_of(two_readings) + " ".repeat(each(0, 200_000)))
+    body = batch_of(two_readings) + " ".repeat(each(0, 200_000))
+    text = request_text(key, body, each(Framing.all))
     expect send_and_half_close(text, read_delay) == both_stored
     expect send_and_half_close(text, read_delay) == both_duplicates
   })
@@ -50,9 +73,29 @@ test "an upload that's cut off at any byte stores nothing" {
   with_server(() => {
     admin = signed_in("admin")
 
-    // Without its last byte, this body is still a whole batch.
-    text = request_text(fit_gauge(admin, "pier-1", "north"), batch_of(two_readings) + "\n")
+    // Without its last byte, this body is still a whole batch. So are its chunks, without the empty
+    // one that ends them.
+    body = batch_of(two_readings) + "\n"
+    text = request_text(fit_gauge(admin, "pier-1", "north"), body, each(Framing.all))
     for size in 1..text.size { expect send_and_half_close(text[..size]) is none }
+    expect series_seen_by(admin, "pier-1") == []
+    expect send_and_half_close(text) == both_stored
+  })
+}
+
+test "an upload whose link drops or goes silent before its last byte stores nothing" {
+  with_server(() => {
+    admin = signed_in("admin")
+    body = batch_of(two_readings) + "\n"
+    text = request_text(fit_gauge(admin, "pier-1", "north"), body, each(Framing.all))
+    expect write("link", text[..text.size - 1], 1s).map(reply => reply.end) == [:gave_up]
+    if each(false, true) {
+      close("link")
+      wait(1s)
+    } else {
+      expect write("link", "", 2m).map(reply => reply.end) == [:status(408)]
+    }
+
     expect series_seen_by(admin, "pier-1") == []
     expect send_and_half_close(text) == both_stored
   })
@@ -221,7 +264,8 @@ test "loggers that half-close are all acknowledged when they have to queue" {
     key = fit_gauge(signed_in("admin"), "pier-1", "north")
     set_disk_fault(:slow(2s))
     acknowledgments = tasks.map_index(800, seq => {
-      send_and_half_close(request_text(key, batch_of([(seq, "0.41")])))
+      framing = Framing.all[seq % Framing.all.size]
+      send_and_half_close(request_text(key, batch_of([(seq, "0.41")]), framing))
     })
 
     expect acknowledgments.count(it => it is none) == 0

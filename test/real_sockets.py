@@ -39,19 +39,25 @@ def width_of(seq):
     return f"{seq}.5"
 
 
-def upload(gauge, key, numbers, body_size=0):
+def in_chunks(body):
+    chunks = [body[at : at + 1000] for at in range(0, len(body), 1000)] + [""]
+    return "".join(f"{len(chunk):x}\r\n{chunk}\r\n" for chunk in chunks)
+
+
+def upload(gauge, key, numbers, body_size=0, chunked=False, bytes_lost=0):
     """Sends a batch and half-closes. Returns the status and the body, or None if no reply came."""
     time_field = '"taken_at":"2027-03-01T08:00:00Z"'
     readings = ",".join(f'{{"seq":{n},{time_field},"width_mm":{width_of(n)}}}' for n in numbers)
     body = f'{{"readings":[{readings}]}}'.ljust(body_size)
-    head = (
+    framing = "transfer-encoding: chunked" if chunked else f"content-length: {len(body)}"
+    request = (
         f"POST /gauges/{gauge}/readings HTTP/1.1\r\nhost: 127.0.0.1\r\n"
         f"authorization: Bearer {key}\r\ncontent-type: application/json\r\n"
-        f"content-length: {len(body)}\r\n\r\n"
+        f"{framing}\r\n\r\n{in_chunks(body) if chunked else body}"
     )
     try:
         with socket.create_connection(("127.0.0.1", int(os.environ["PORT"])), 60) as link:
-            link.sendall((head + body).encode())
+            link.sendall(request[: len(request) - bytes_lost].encode())
             link.shutdown(socket.SHUT_WR)
             reply = link.makefile("rb").read()
         return int(reply.split()[1]), json.loads(reply.partition(b"\r\n\r\n")[2])
@@ -70,16 +76,23 @@ def fit_gauge(name, token):
     return json.loads(call(f"/loggers/{name}/key", {}, token))["key"]
 
 
-def check_largest_batch(token):
-    key = fit_gauge("large", token)
+def check_largest_batch(token, chunked):
+    gauge = "large-chunked" if chunked else "large"
+    key = fit_gauge(gauge, token)
     numbers = list(range(LARGEST_BATCH))
-    assert upload("large", key, range(LARGEST_BATCH + 1))[0] == 400
-    assert upload("large", key, numbers, LARGEST_BODY + 1)[0] == 413
-    assert upload("large", key, numbers, LARGEST_BODY) == (
+    assert upload(gauge, key, range(LARGEST_BATCH + 1), chunked=chunked)[0] == 400
+    assert upload(gauge, key, numbers, LARGEST_BODY + 1, chunked)[0] == 413
+
+    # What's lost is only padding or the end of the chunks, so the JSON that arrives is whole.
+    for bytes_lost in [1, 2, 5, 8]:
+        assert upload(gauge, key, numbers, LARGEST_BODY, chunked, bytes_lost)[0] == 408
+    assert numbers_in_sheet(gauge, token) == []
+
+    assert upload(gauge, key, numbers, LARGEST_BODY, chunked) == (
         200,
         {"stored": numbers, "duplicates": [], "conflicts": []},
     )
-    assert numbers_in_sheet("large", token) == numbers
+    assert numbers_in_sheet(gauge, token) == numbers
 
 
 def check_stop_during_uploads(token, stop):
@@ -118,7 +131,8 @@ if __name__ == "__main__":
     server = start()
     try:
         admin_token = log_in()
-        check_largest_batch(admin_token)
+        check_largest_batch(admin_token, chunked=False)
+        check_largest_batch(admin_token, chunked=True)
         check_stop_during_uploads(admin_token, signal.SIGKILL)
         check_stop_during_uploads(admin_token, signal.SIGTERM)
     finally:
