@@ -23,6 +23,8 @@
 6. Only a gauge's own logger can add readings to it.
 7. A logger that half-closes its connection still gets its acknowledgment, and an upload that is cut
    off stores nothing.
+8. A sheet has every reading that was stored before its download began, or else the download breaks
+   off with an error. A cut sheet never passes for a whole one.
 
 ## Other rules that a user would notice
 
@@ -46,5 +48,4 @@
 - A gauge that's handed to another logger keeps its series, and the old logger is refused from then on.
 - Nobody can sign up or reset a password. An admin removes the engineer and adds them again. To get
   another admin, start the server with a new `ADMIN_NAME`. An admin can't be removed.
-- A sheet has every reading that was stored before its download began. Of a batch that arrives during
-  the download, it may have all, some or none.
+- Of a batch that arrives during a download, the sheet may have all, some or none.

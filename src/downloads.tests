@@ -1,5 +1,9 @@
-import server/scenarios { anonymous }
-import ./scenes { enroll, fit_gauge, send_batch, series_seen_by, signed_in, with_key, with_server }
+import net
+import tasks
+import server/scenarios { TestClient, anonymous, start, wait }
+import ./scenes {
+  Stop, enroll, fit_gauge, rows_of, send_batch, series_seen_by, signed_in, with_key, with_server,
+}
 
 with scenarios
 
@@ -72,5 +76,105 @@ test "no reading is skipped or repeated where one page ends and the next begins"
       seen = series_seen_by(admin, "pier-1", "?from={from}")
       expect seen.map(row => row.0) == readings[from..].map(row => row.0)
     }
+  })
+}
+
+// Gives pier-1 three pages of even numbers, which is more than fits in a connection's buffers.
+fn store_long_series(logger: TestClient) -> List<(Int, Text)> {
+  readings = List.filled_by(3 * rows_per_page, i => (2 * i, "0.41"))
+  for batch in readings.chunks(rows_per_page) {
+    expect send_batch(logger, "pier-1", batch).status() == 200
+  }
+
+  readings.map(((seq, width)) => (seq, "{width}"))
+}
+
+// What a client makes of a download. It's whole if it has the empty chunk that ends a body.
+data Download { sheet: Text, is_whole: Bool }
+
+// Downloads pier-1's sheet, but stops reading while `interruption` runs, once the sheet has begun.
+fn download_around(person: TestClient, interruption: fn()) -> Download {
+  link = net.connect("127.0.0.1", scenarios.port)
+  link.add("GET /gauges/pier-1/readings.csv HTTP/1.1\r\nhost: 127.0.0.1\r\nconnection: close\r\n")
+  for (name, value) in person.headers { link.add("{name}: {value}\r\n") }
+  link.add("\r\n")
+
+  var received = List<u8>()
+  while not received.contains("0.41") { received.append(link.next() else panic("no sheet came")) }
+  interruption()
+
+  // A stop may reset the connection, and the client then has what it had read.
+  while (link.next() catch _ { none }) is some(more) { received.extend(more) }
+  unchunk(received.utf8_lossy())
+}
+
+fn unchunk(received: Str) -> Download {
+  (head, body) = received.cut_text("\r\n\r\n")
+  expect head.starts_with("HTTP/1.1 200") and head.contains("transfer-encoding: chunked")
+
+  var rest = body else "", sheet = ""
+  while rest.cut_text("\r\n") is (size_line, some(after)) {
+    size = Size(size_line.parse_digits(16) else panic("a chunk begins with its size"))
+    if size == 0 { return Download { sheet, is_whole: true } }
+    sheet.add(after.first_bytes(size))
+    rest = after[min(size + 2, after.size)..]
+  }
+
+  Download { sheet, is_whole: false }
+}
+
+test "uploads during a download are acknowledged, and the sheet misses no earlier reading" {
+  with_server(() => {
+    admin = signed_in("admin")
+    north = with_key("north", fit_gauge(admin, "pier-1", "north"))
+    south = with_key("south", fit_gauge(admin, "pier-10", "south"))
+    earlier = store_long_series(north)
+
+    // These fall in every page, on both sides of each page's end, and after the last.
+    late = [0, 1, 2, 3].flat_map(page => {
+      [-3, -1, 1].map(offset => 2 * rows_per_page * page + offset).filter(seq => seq >= 0)
+    })
+
+    batch = late.map(seq => (seq, "0.5")) + earlier.last_items(1).map(row => (row.0, "9"))
+    downloaded = download_around(admin, () => {
+      expect send_batch(north, "pier-1", batch).int_at("stored.size") == late.size
+      expect send_batch(south, "pier-10", [(3, "7")]).status() == 200
+    })
+
+    expect downloaded.is_whole
+    rows = rows_of(downloaded.sheet)
+    expect rows.filter(((seq, width)) => not (late.has(seq) and width == "0.5")) == earlier
+    for i in 1..rows.size { expect rows[i - 1].0 < rows[i].0 }
+  })
+}
+
+test "a sheet that's cut off by a stop doesn't pass for a whole one" {
+  with_server(() => {
+    admin = signed_in("admin")
+    stored = store_long_series(with_key("north", fit_gauge(admin, "pier-1", "north")))
+    stop = each(Stop.all)
+    downloaded = download_around(admin, () => stop.run())
+    expect not downloaded.is_whole
+
+    start([])
+    whole = admin.get("/gauges/pier-1/readings.csv").body
+    expect rows_of(whole) == stored
+    expect whole.starts_with(downloaded.sheet) and downloaded.sheet.size < whole.size
+  })
+}
+
+test "a shutdown lets a download finish, if its client reads on" {
+  with_server(() => {
+    admin = signed_in("admin")
+    stored = store_long_series(with_key("north", fit_gauge(admin, "pier-1", "north")))
+    (downloaded, _) = tasks.all(
+      () => download_around(admin, () => wait(3s)),
+      () => {
+        wait(1s)
+        Stop.sigterm.run()
+      },
+    )
+
+    expect downloaded.is_whole and rows_of(downloaded.sheet) == stored
   })
 }

@@ -1,12 +1,22 @@
 // Steps that the scenes share. A scene runs the real server on a simulated network, disk and clock.
 import csv
 import json
-import server/scenarios { Reply, TestClient, anonymous, as_user }
+import server/scenarios { Reply, TestClient, anonymous, as_user, kill, power_loss, send_sigterm }
 import ./main
 
 pub const admin_settings: [Str] = ["ADMIN_NAME=admin", "ADMIN_PASSWORD=admin password"]
 
 pub fn with_server(scene: fn()) { scenarios.run(main.main, settings: admin_settings, scene) }
+
+pub type Stop = sigterm | kill | power_loss
+
+pub fn Stop.run(self) {
+  match self {
+    :sigterm => send_sigterm()
+    :kill => kill()
+    :power_loss => power_loss()
+  }
+}
 
 pub fn try_log_in(name: Str, password: Str) -> Reply {
   anonymous().post("/login", json.object().put("name", name).put("password", password).finish())
@@ -57,7 +67,11 @@ pub fn send_batch(logger: TestClient, gauge: Str, readings: [(Int, Str)]) -> Rep
 pub fn series_seen_by(person: TestClient, gauge: Str, query: Str = "") -> List<(Int, Text)> {
   reply = person.get("/gauges/{gauge}/readings.csv{query}")
   expect reply.status() == 200
-  csv.decode<SheetRow>(reply.body, ',').map(row => (row.seq, copy row.width_mm))
+  rows_of(reply.body)
+}
+
+pub fn rows_of(sheet: Str) -> List<(Int, Text)> {
+  csv.decode<SheetRow>(sheet, ',').map(row => (row.seq, copy row.width_mm))
 }
 
 data SheetRow is csv.Csv { seq: Int, width_mm: Text }

@@ -7,7 +7,7 @@ import server/scenarios {
 }
 import ./series { Acknowledgment }
 import ./scenes {
-  batch_of, fit_gauge, send_batch, series_seen_by, signed_in, with_key, with_server,
+  Stop, batch_of, fit_gauge, send_batch, series_seen_by, signed_in, with_key, with_server,
 }
 
 with scenarios
@@ -146,16 +146,6 @@ test "a shutdown waits to acknowledge a batch that's being saved" {
     start([])
     expect send_and_half_close(text) == both_duplicates
   })
-}
-
-type Stop = sigterm | kill | power_loss
-
-fn Stop.run(self) {
-  match self {
-    :sigterm => send_sigterm()
-    :kill => kill()
-    :power_loss => power_loss()
-  }
 }
 
 // These overlap. The last is a resend of the first, and the second disputes number 2.

@@ -2,6 +2,7 @@
 """Tries the built server with what a simulation can't show: real half-closed sockets, real
 signals, and the largest batches."""
 import csv
+import http.client
 import io
 import json
 import os
@@ -123,6 +124,42 @@ def check_stop_during_uploads(token, stop):
     assert numbers_in_sheet(gauge, token) == list(range(len(batches) * LARGEST_BATCH))
 
 
+def check_stop_during_download(gauge, token, stop, http_version):
+    """A client has to be able to tell that a sheet was cut off. HTTP/1.0, which some proxies speak,
+    has no mark at a body's end, so there only a reset shows it."""
+    global server
+    with socket.socket() as link:
+        link.setsockopt(socket.SOL_SOCKET, socket.SO_RCVBUF, 1 << 16)
+        link.settimeout(60)
+        link.connect(("127.0.0.1", int(os.environ["PORT"])))
+        link.sendall(
+            f"GET /gauges/{gauge}/readings.csv HTTP/{http_version}\r\nhost: 127.0.0.1\r\n"
+            f"authorization: Bearer {token}\r\n\r\n".encode()
+        )
+        reply = http.client.HTTPResponse(link)
+        reply.begin()
+        assert reply.status == 200
+
+        # The server can't have finished, since this client has stopped reading.
+        server.send_signal(stop)
+        server.wait(30)
+        try:
+            sheet = reply.read()
+        except (http.client.IncompleteRead, ConnectionResetError):
+            sheet = None
+    server = start()
+    assert sheet is None, f"{len(sheet)} bytes passed for a whole sheet"
+
+
+def check_stops_during_downloads(token):
+    key = fit_gauge("long", token)
+    for first in range(0, 400_000, LARGEST_BATCH):
+        assert upload("long", key, range(first, first + LARGEST_BATCH))[0] == 200
+    for stop in [signal.SIGKILL, signal.SIGTERM]:
+        for http_version in ["1.0", "1.1"]:
+            check_stop_during_download("long", token, stop, http_version)
+
+
 def log_in():
     return json.loads(call("/login", LOGIN))["token"]
 
@@ -135,6 +172,7 @@ if __name__ == "__main__":
         check_largest_batch(admin_token, chunked=True)
         check_stop_during_uploads(admin_token, signal.SIGKILL)
         check_stop_during_uploads(admin_token, signal.SIGTERM)
+        check_stops_during_downloads(admin_token)
     finally:
         server.kill()
         server.wait()
