@@ -3,10 +3,21 @@ import csv
 import json
 import server/scenarios { Reply, TestClient, anonymous, as_user, kill, power_loss, send_sigterm }
 import ./main
+import ./uploads { Quota }
 
 pub const admin_settings: [Str] = ["ADMIN_NAME=admin", "ADMIN_PASSWORD=admin password"]
 
 pub fn with_server(scene: fn()) { scenarios.run(main.main, settings: admin_settings, scene) }
+
+// Runs the same server with a quota that a test can reach.
+pub fn with_quota(readings_per_gauge: Int, scene: fn()) {
+  scenarios.run(() => serve_with_quota(readings_per_gauge), settings: admin_settings, scene)
+}
+
+fn serve_with_quota(readings_per_gauge: Int) -> u8 {
+  main.serve(Quota { readings_per_gauge })
+  0
+}
 
 pub type Stop = sigterm | kill | power_loss
 

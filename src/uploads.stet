@@ -1,6 +1,7 @@
 // The route that loggers send their batches to.
 import error
 import json { Json }
+import settings
 import server/http { Request, Response, SignedIn }
 import server/rules
 import server/verbs { Verbs }
@@ -19,16 +20,18 @@ type BatchReadings = List<Sent> where it.size <= 5000, "must have at most 5000 r
 
 data Batch is Json { readings: BatchReadings }
 
-// This keeps one faulty logger from filling the disk. It's a reading a minute for 19 years.
-const max_readings_per_gauge = 10_000_000
+// This keeps one faulty logger from filling the disk. The default is a reading a minute for 19
+// years, and only tests give another.
+pub data Quota { readings_per_gauge: Int = 10_000_000 }
 
 // The store syncs the change to disk before the acknowledgment is sent.
 fn upload(caller: SignedIn<Text>, request: Request, gauge: Str, batch: Batch) -> Response {
   // Sequence numbers already make a resend safe. A replayed reply would report old readings as
   // newly stored, and a logger that reused a key would have its new ones refused.
   logger = rules.caller(caller).ignore_idempotency_key()
+  quota = settings.Given<Quota>.get().readings_per_gauge
   database.write(request, logger, (state, tx) => {
-    http.json_of(200, accept(edit state, tx.user_id, gauge, batch.readings, max_readings_per_gauge))
+    http.json_of(200, accept(edit state, tx.user_id, gauge, batch.readings, quota))
   })
 }
 

@@ -1,7 +1,9 @@
+import tasks
 import server/scenarios { TestClient, anonymous, count_writes_containing, power_loss, start }
 import ./state
 import ./scenes {
-  batch_of, enroll, fit_gauge, new_key, send_batch, signed_in, with_key, with_server,
+  batch_of, enroll, fit_gauge, new_key, send_batch, series_seen_by, signed_in, with_key, with_quota,
+  with_server,
 }
 
 with scenarios
@@ -156,4 +158,46 @@ test "a full gauge refuses new numbers, but still acknowledges a resend" {
     status: 409,
     ..,
   }
+}
+
+expect Quota {}.readings_per_gauge == 10_000_000
+
+test "a batch that would overfill a gauge leaves nothing behind, in memory or on the disk" {
+  with_quota(3, () => {
+    admin = signed_in("admin")
+    north = with_key("north", fit_gauge(admin, "pier-1", "north"))
+    expect send_batch(north, "pier-1", [(1, "0.41"), (2, "0.42")]).status() == 200
+
+    // Either new reading would fit by itself.
+    writes = count_writes_containing("pier-1")
+    refused = send_batch(north, "pier-1", [(3, "9"), (2, "0.42"), (4, "9")])
+    expect refused.status() == 409 and refused.text_at("error") == "gauge_full"
+    expect count_writes_containing("pier-1") == writes
+    expect series_seen_by(admin, "pier-1") == [(1, "0.41"), (2, "0.42")]
+
+    // The next change mustn't take the refused readings to the disk with it. Resent numbers need no
+    // room, so it fills the gauge exactly.
+    expect send_batch(north, "pier-1", [(4, "0.44"), (4, "0.44"), (1, "9")]).body
+      == `{"stored":[4],"duplicates":[4],"conflicts":[1]}`
+    power_loss()
+    start([])
+    expect send_batch(north, "pier-1", [(3, "9")]).text_at("error") == "gauge_full"
+    expect series_seen_by(admin, "pier-1") == [(1, "0.41"), (2, "0.42"), (4, "0.44")]
+  })
+}
+
+test "when batches race for a gauge's last room, those that are refused leave nothing behind" {
+  with_quota(3, () => {
+    admin = signed_in("admin")
+    north = with_key("north", fit_gauge(admin, "pier-1", "north"))
+    statuses = simulate(only: [], () => {
+      tasks.map_index(3, i => send_batch(north, "pier-1", [(i, "1"), (i + 10, "1")]).status())
+    })
+
+    expect statuses.sorted() == [200, 409, 409]
+    winner = statuses.find(200) else panic("one was accepted")
+    power_loss()
+    start([])
+    expect series_seen_by(admin, "pier-1") == [(winner, "1"), (winner + 10, "1")]
+  })
 }
