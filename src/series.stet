@@ -31,54 +31,10 @@ pub data Acknowledgment is Json {
 
 // A number that comes twice in `batch` is treated as if it had been resent.
 pub fn merge(edit readings: Readings, gauge: Str, batch: [Sent]) -> Acknowledgment {
-  // No reading is lost or changed, and no other gauge gains one.
-  claim every name: Text, seq: Int {
-    if name != gauge or (old readings).row((name, seq)) is not none {
-      readings.row((name, seq)) == (old readings).row((name, seq))
-    }
-  }
-
-  // The series becomes the union of itself and the batch.
-  claim every seq: Int {
-    has_number(readings, gauge, seq)
-      == (has_number(old readings, gauge, seq) or any sent in batch { sent.seq == seq })
-  }
-
-  // A new number gets the first value that the batch has for it.
-  claim every i in 0..batch.size {
-    if not has_number(old readings, gauge, batch[i].seq) and is_first(batch, i) {
-      has_value(readings, gauge, batch[i])
-    }
-  }
-
-  // A batch with no new numbers changes nothing.
-  claim if every sent in batch { has_number(old readings, gauge, sent.seq) } {
-    identical(readings, old readings)
-  }
-
-  // `stored` has exactly the numbers that the series gained, once each.
-  claim every seq: Int {
-    result.stored.has(seq)
-      == (has_number(readings, gauge, seq) and not has_number(old readings, gauge, seq))
-  }
-
-  claim every seq in result.stored { result.stored.count(other => other == seq) == 1 }
-
-  // `conflicts` has exactly the numbers that were sent with a value that the series doesn't have.
-  claim every seq: Int {
-    result.conflicts.has(seq)
-      == any sent in batch { sent.seq == seq and not has_value(readings, gauge, sent) }
-  }
-
-  // A logger forgets what's acknowledged, so it's never told that a missing reading is safe.
-  claim every seq in result.duplicates {
-    any sent in batch { sent.seq == seq and has_value(readings, gauge, sent) }
-  }
-
-  // Nor is it left to resend a reading forever.
-  claim every sent in batch {
-    result.stored.has(sent.seq) or result.duplicates.has(sent.seq) or result.conflicts.has(sent.seq)
-  }
+  claim is_merged(old readings, readings, gauge, batch)
+  claim result.is_true_of(old readings, readings, gauge, batch)
+  claim result.stored.size == count_new(old readings, gauge, batch)
+  claim series_size(readings, gauge) == series_size(old readings, gauge) + result.stored.size
 
   var stored = List<Int>(), duplicates = List<Int>(), conflicts = List<Int>()
   for sent in batch {
@@ -93,6 +49,85 @@ pub fn merge(edit readings: Readings, gauge: Str, batch: [Sent]) -> Acknowledgme
   }
 
   Acknowledgment { stored, duplicates, conflicts }
+}
+
+// What it means to merge `batch` into a gauge's series.
+pub spec fn is_merged(before: Readings, after: Readings, gauge: Str, batch: [Sent]) -> Bool {
+  // No reading is lost or changed, and no other gauge gains one.
+  keeps_the_rest = every name: Text, seq: Int {
+    if name != gauge or before.row((name, seq)) is not none {
+      after.row((name, seq)) == before.row((name, seq))
+    }
+  }
+
+  // The series becomes the union of itself and the batch.
+  is_union = every seq: Int {
+    has_number(after, gauge, seq)
+      == (has_number(before, gauge, seq) or any sent in batch { sent.seq == seq })
+  }
+
+  // A new number gets the first value that the batch has for it.
+  first_value_wins = every i in 0..batch.size {
+    if is_new(before, gauge, batch, i) { has_value(after, gauge, batch[i]) }
+  }
+
+  // A batch with no new numbers changes nothing.
+  resend_is_harmless = if every sent in batch { has_number(before, gauge, sent.seq) } {
+    identical(after, before)
+  }
+
+  keeps_the_rest and is_union and first_value_wins and resend_is_harmless
+}
+
+// What an acknowledgment has to say about a merge.
+pub spec fn Acknowledgment.is_true_of(
+  self,
+  before: Readings,
+  after: Readings,
+  gauge: Str,
+  batch: [Sent],
+) -> Bool {
+  // `stored` has exactly the numbers that the series gained, once each.
+  lists_stored = every seq: Int {
+    @stored.has(seq) == (has_number(after, gauge, seq) and not has_number(before, gauge, seq))
+  }
+
+  lists_stored_once = every seq in @stored { @stored.count(other => other == seq) == 1 }
+
+  // `conflicts` has exactly the numbers that were sent with a value that the series doesn't have.
+  lists_conflicts = every seq: Int {
+    @conflicts.has(seq)
+      == any sent in batch { sent.seq == seq and not has_value(after, gauge, sent) }
+  }
+
+  // A logger forgets what's acknowledged, so it's never told that a missing reading is safe.
+  duplicates_are_safe = every seq in @duplicates {
+    any sent in batch { sent.seq == seq and has_value(after, gauge, sent) }
+  }
+
+  // Nor is it left to resend a reading forever.
+  lists_all = every sent in batch {
+    @stored.has(sent.seq) or @duplicates.has(sent.seq) or @conflicts.has(sent.seq)
+  }
+
+  has_no_extras = @stored.size + @duplicates.size + @conflicts.size == batch.size
+  lists_stored
+    and lists_stored_once
+    and lists_conflicts
+    and duplicates_are_safe
+    and lists_all
+    and has_no_extras
+}
+
+pub spec fn series_size(readings: Readings, gauge: Str) -> Int { readings.count_in(:under(gauge)) }
+
+// How many different numbers `batch` has that the series doesn't.
+pub spec fn count_new(readings: Readings, gauge: Str, batch: [Sent]) -> Int {
+  range_list(0, batch.size).count(i => is_new(readings, gauge, batch, i))
+}
+
+spec fn is_new(readings: Readings, gauge: Str, batch: [Sent], at: Int) -> Bool {
+  not has_number(readings, gauge, batch[at].seq) and is_first(batch, at)
 }
 
 spec fn has_number(readings: Readings, gauge: Str, seq: Int) -> Bool {

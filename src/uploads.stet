@@ -44,6 +44,33 @@ fn accept(
   batch: [Sent],
   quota: Int,
 ) -> Acknowledgment {
+  // The whole batch goes into that gauge's series, and the acknowledgment says what became of it.
+  claim if succeeds {
+    series.is_merged((old state).readings, state.readings, gauge, batch)
+      and result.is_true_of((old state).readings, state.readings, gauge, batch)
+  }
+
+  claim identical(state, State { ..old state, readings: state.readings })
+
+  // There are just two reasons to refuse a batch.
+  claim if not (old state).is_logger_of(caller_id, gauge) {
+    fails e and e.status == 403 and identical(state, old state)
+  } else if overfills((old state).readings, gauge, batch, quota) {
+    fails e and e.status == 409
+  } else {
+    succeeds
+  }
+
+  // No gauge grows past its quota, and however full it is, a resend is acknowledged.
+  claim if succeeds and not result.stored.is_empty() {
+    series.series_size(state.readings, gauge) <= quota
+  }
+
+  claim if (old state).is_logger_of(caller_id, gauge)
+      and every sent in batch { (old state).readings.row((gauge, sent.seq)) is not none } {
+    succeeds
+  }
+
   if not state.is_logger_of(caller_id, gauge) {
     fail error.forbidden("this logger has no gauge of that name", code: "not_your_gauge")
   }
@@ -54,4 +81,9 @@ fn accept(
   }
 
   acknowledgment
+}
+
+spec fn overfills(readings: series.Readings, gauge: Str, batch: [Sent], quota: Int) -> Bool {
+  new_count = series.count_new(readings, gauge, batch)
+  new_count > 0 and series.series_size(readings, gauge) + new_count > quota
 }
