@@ -4,6 +4,7 @@ import json { Json }
 import settings
 import server/http { Request, Response, SignedIn }
 import server/rules
+import server/saved_state
 import server/verbs { Verbs }
 import ./series { Acknowledgment, Sent }
 import ./state { database, State }
@@ -26,11 +27,36 @@ pub data Quota { readings_per_gauge: Int = 10_000_000 }
 
 // The store syncs the change to disk before the acknowledgment is sent.
 fn upload(caller: SignedIn<Text>, request: Request, gauge: Str, batch: Batch) -> Response {
+  // `accept` gets the gauge in the path and all of the batch.
+  claim before accept(_, _, given_gauge, given_batch, _) {
+    given_gauge == gauge and given_batch == batch.readings
+  }
+
+  // Nothing is acknowledged unless the store has taken the change.
+  claim if succeeds {
+    last saved_state.Database<State>.write returned reply and identical(result, reply)
+  }
+
   // Sequence numbers already make a resend safe. A replayed reply would report old readings as
   // newly stored, and a logger that reused a key would have its new ones refused.
   logger = rules.caller(caller).ignore_idempotency_key()
   quota = settings.Given<Quota>.get().readings_per_gauge
   database.write(request, logger, (state, tx) => {
+    claim if succeeds {
+      series.is_merged((old state).readings, state.readings, gauge, batch.readings)
+    }
+
+    // `accept` alone decides, for this caller, and the reply is its acknowledgment.
+    claim accept.calls.size == 1 and fails == (accept failed _)
+    claim before accept(_, caller_id, _, _, _) { caller_id == (old tx).user_id }
+    claim before http.json_of<Acknowledgment>(status, sent) {
+      status == 200 and last accept returned acknowledgment and sent == acknowledgment
+    }
+
+    claim if succeeds {
+      last http.json_of<Acknowledgment> returned reply and identical(result, reply)
+    }
+
     http.json_of(200, accept(edit state, tx.user_id, gauge, batch.readings, quota))
   })
 }
