@@ -20,7 +20,8 @@
    the batches were ordered or repeated.
 4. A batch with no new numbers changes nothing.
 5. A stored reading is never changed or removed. If I resend it with another value, I'm told.
-6. Only a gauge's own logger can add readings to it.
+6. Only a gauge's own logger can add readings to it. Only an admin can say which logger that is, or
+   issue or revoke a key, and that holds from their reply on, even for an upload that has begun.
 7. A logger that half-closes its connection still gets its acknowledgment, and an upload that is cut
    off stores nothing.
 8. A sheet has every reading that was stored before its download began, or else the download breaks

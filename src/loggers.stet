@@ -7,7 +7,7 @@ import server/api_keys
 import server/http { Request, Response, Staff }
 import server/members
 import server/verbs { Verbs }
-import ./state { database, Name }
+import ./state { admin_role, database, Name }
 
 pub fn add_routes(edit router: http.Router<Text>) {
   router.read("GET /loggers", list)
@@ -48,6 +48,9 @@ fn issue_key(admin: Staff<Text>, request: Request, logger: Name) -> Response {
     password_grace: 10m,
     rights: :team(logger),
     (state, tx, key) => {
+      // The library took the admin as a plain caller, so this change can't assume their role.
+      if tx.role < admin_role { fail error.forbidden() }
+
       if state.logger_keys.get(logger) is some(old_id) {
         api_keys.revoke(edit tx, :team(logger), old_id)
       }

@@ -41,7 +41,9 @@ pub State is saved_state.Stored {
     is_admin = tx.role >= admin_role
     only_admins = gauges.all_changes(before.gauges, (_, _, _) => is_admin)
       and logger_keys.all_changes(before.logger_keys, (_, _, _) => is_admin)
-    tx.guard_rule("only an admin can change a gauge or a logger's key", only_admins)
+    kept_only_admins =
+      tx.keeps_rule("only an admin can change a gauge or a logger's key", only_admins)
+    proved require kept_only_admins
 
     only_added = readings.all_old_rows(before.readings, _ => false)
     kept_only_added = tx.keeps_rule("a stored reading is never changed or removed", only_added)

@@ -6,16 +6,16 @@ fn reading(width_mm: series.Millimeters) -> series.Reading {
   series.Reading { taken_at: time.Timestamp.of(Moment.epoch()), width_mm }
 }
 
-// Returns whether the rules let this caller, who has no role, make this edit. At the start, pier-1
-// is north's gauge and has one reading.
-fn is_allowed(caller_id: Str, make_edit: fn(edit State)) -> Bool {
+// Returns whether the rules let this caller make this edit. At the start, pier-1 is north's gauge
+// and has one reading.
+fn is_allowed(caller_id: Str, role: Int = 0, make_edit: fn(edit State)) -> Bool {
   var before = State {}
   before.gauges.put("pier-1", Gauge { bridge: "Mill Lane", logger: "north" })
   before.logger_keys.put("north", "n")
   before.logger_keys.put("south", "s")
   before.readings.put(("pier-1", 1), reading(0.41))
 
-  var after = copy before, tx = saved_state.fake_tx(caller_id, Moment.epoch())
+  var after = copy before, tx = saved_state.fake_tx(caller_id, Moment.epoch(), role)
   make_edit(edit after)
   saved_state.run_rules(before, after, edit tx)
   tx.broken_rule is none
@@ -38,4 +38,24 @@ test "a logger can't give itself a gauge or another's key" {
   stolen = Gauge { bridge: "Mill Lane", logger: "south" }
   expect not is_allowed("key:s", state => state.gauges.put("pier-1", stolen))
   expect not is_allowed("key:s", state => state.logger_keys.put("north", "s"))
+}
+
+test "an admin can make each change to gauges and keys, and nobody else can make any" {
+  role = each(0, admin_role)
+  gauge = Gauge { bridge: "Mill Lane", logger: "south" }
+  verdicts = [
+    is_allowed("ann", role, state => state.gauges.put("pier-1", gauge)),
+    is_allowed("ann", role, state => state.gauges.put("pier-2", gauge)),
+    is_allowed("ann", role, state => state.logger_keys.put("north", "other")),
+    is_allowed("ann", role, state => state.logger_keys.put("east", "e")),
+    is_allowed("ann", role, state => state.logger_keys.remove("north")),
+  ]
+
+  expect verdicts == List.filled(5, role == admin_role)
+}
+
+test "not even an admin can add, change or remove a reading" {
+  seq = each(1, 2)
+  expect not is_allowed("ann", admin_role, state => state.readings.put(("pier-1", seq), reading(9)))
+  expect not is_allowed("ann", admin_role, state => state.readings.remove(("pier-1", 1)))
 }
