@@ -19,7 +19,8 @@
 3. A series has every number that was ever accepted for its gauge, once each and in order, however
    the batches were ordered or repeated.
 4. A batch with no new numbers changes nothing.
-5. A stored reading is never changed or removed. If I resend it with another value, I'm told.
+5. A stored reading is never changed or removed, and nor is its gauge removed. If I resend it with
+   another value, I'm told.
 6. Only a gauge's own logger can add readings to it. Only an admin can say which logger that is, or
    issue or revoke a key, and that holds from their reply on, even for an upload that has begun.
 7. A logger that half-closes its connection still gets its acknowledgment, and an upload that is cut
@@ -30,7 +31,7 @@
 ## Other rules that a user would notice
 
 - A gauge's or logger's name is 1 to 64 ASCII letters, digits, `-` or `_`, and case matters. A bridge's
-  is up to 200 bytes. A gauge can't be renamed or removed.
+  is up to 200 bytes. A gauge can't be renamed.
 - A sequence number is 0 to 2^53 - 1, and a series may have gaps.
 - A width is in millimeters, may be negative, and has at most six decimal places. Nothing is rounded.
 - `taken_at` is an RFC 3339 time, kept to the nanosecond, and sheets show it in UTC. The same instant

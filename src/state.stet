@@ -45,6 +45,11 @@ pub State is saved_state.Stored {
       tx.keeps_rule("only an admin can change a gauge or a logger's key", only_admins)
     proved require kept_only_admins
 
+    // A series is downloaded through its gauge, so without that its readings would be lost.
+    gauges_stay = gauges.all_changes(before.gauges, (_, _, gauge) => gauge is not none)
+    kept_gauges_stay = tx.keeps_rule("a gauge is never removed", gauges_stay)
+    proved require kept_gauges_stay
+
     only_added = readings.all_old_rows(before.readings, _ => false)
     kept_only_added = tx.keeps_rule("a stored reading is never changed or removed", only_added)
     proved require kept_only_added

@@ -59,3 +59,7 @@ test "not even an admin can add, change or remove a reading" {
   expect not is_allowed("ann", admin_role, state => state.readings.put(("pier-1", seq), reading(9)))
   expect not is_allowed("ann", admin_role, state => state.readings.remove(("pier-1", 1)))
 }
+
+test "not even an admin can remove a gauge" {
+  expect not is_allowed("ann", admin_role, state => state.gauges.remove("pier-1"))
+}
