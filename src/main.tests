@@ -2,8 +2,11 @@
 import json
 import server/access_test { Customer }
 import server/request_search
-import server/scenarios
-import ./scenes { enroll, fit_gauge, send_batch, signed_in, with_key, with_server }
+import server/scenarios { anonymous }
+import server/two_worlds
+import ./scenes {
+  enroll, fit_gauge, new_key, register_gauge, send_batch, signed_in, with_key, with_server,
+}
 
 with scenarios
 
@@ -46,4 +49,31 @@ test "each route keeps loggers apart" {
 // This sends generated requests, and fails if one breaks a rule, causes a panic or gets a 500.
 test "no sequence of requests breaks a rule" (seed: request_search.Seed) {
   request_search.run(with_server, seed, set_up_logger)
+}
+
+test "a logger or a stranger can't tell whether another gauge is registered" {
+  two_worlds.run(with_server, worlds => {
+    admin = signed_in("admin")
+    south = with_key("south", fit_gauge(admin, "pier-2", "south"))
+    _ = new_key(admin, "north")
+    outsiders = [south, anonymous()]
+    _ = worlds.secretly(owner: admin, outsiders, () => register_gauge(admin, "pier-1", "north"))
+    for outsider in outsiders { _ = send_batch(outsider, "pier-1", [(1, "0.41")]) }
+  })
+}
+
+test "a logger or a stranger can't tell what another gauge has read" {
+  two_worlds.run(with_server, worlds => {
+    admin = signed_in("admin")
+    north = with_key("north", fit_gauge(admin, "pier-1", "north"))
+    south = with_key("south", fit_gauge(admin, "pier-2", "south"))
+    outsiders = [south, anonymous()]
+    _ = worlds.secretly(owner: admin, outsiders, () => send_batch(north, "pier-1", [(1, "0.41")]))
+    _ = admin.get("/gauges/pier-1/readings.csv")
+
+    // An acknowledgment would tell a right guess from a wrong one.
+    for outsider in outsiders {
+      for gauge in ["pier-1", "pier-2"] { _ = send_batch(outsider, gauge, [(1, "0.41"), (1, "9")]) }
+    }
+  })
 }

@@ -62,6 +62,10 @@ fn upload(caller: SignedIn<Text>, request: Request, gauge: Str, batch: Batch) ->
 }
 
 // A gauge that isn't registered is refused as another logger's is, so a key can't probe for names.
+fn not_your_gauge() -> error.Error {
+  error.forbidden("this logger has no gauge of that name", code: "not_your_gauge")
+}
+
 // The caller's change has to be discarded if this fails, as `database.write` does.
 fn accept(
   edit state: State,
@@ -80,7 +84,7 @@ fn accept(
 
   // There are just two reasons to refuse a batch.
   claim if not (old state).is_logger_of(caller_id, gauge) {
-    fails e and e.status == 403 and identical(state, old state)
+    fails e and e.status == 403 and identical(e, not_your_gauge()) and identical(state, old state)
   } else if overfills((old state).readings, gauge, batch, quota) {
     fails e and e.status == 409
   } else {
@@ -97,9 +101,7 @@ fn accept(
     succeeds
   }
 
-  if not state.is_logger_of(caller_id, gauge) {
-    fail error.forbidden("this logger has no gauge of that name", code: "not_your_gauge")
-  }
+  if not state.is_logger_of(caller_id, gauge) { fail not_your_gauge() }
 
   acknowledgment = series.merge(edit state.readings, gauge, batch)
   if not acknowledgment.stored.is_empty() and state.readings.count_under(gauge) > quota {
