@@ -1,0 +1,144 @@
+// Runs generated histories on the real server and on a plain list, and compares every answer.
+import json
+import server/scenarios { start }
+import ./scenes {
+  Stop, fit_gauge, new_key, send_batch, series_seen_by, signed_in, with_key, with_quota,
+}
+
+with scenarios
+
+// There are few of each thing, so that steps often meet. One gauge's name begins with the other's.
+type Logger = north | south
+
+table Pier | gauge: Str {
+  first    | "pier-1"
+  second   | "pier-10"
+}
+
+table Width | text: Str {
+  narrow    | "-0.5"
+  wide      | "0.41"
+}
+
+type Number = Int where 8 <= it <= 12
+type Batch = List<(Number, Width)> where it.size <= 5
+const quota = 4
+
+type Step =
+  | upload(Pier, Batch)  // by the gauge's own logger
+  | upload_by(Logger, Pier, Batch)
+  | replace_key(Logger)
+  | revoke_key(Logger)
+  | hand_over(Pier, Logger)
+  | restart(Stop)
+
+type Steps = List<Step> where it.size <= 20
+
+data Model {
+  loggers: List<Logger> = [:north, :south],  // for each pier
+  has_key: List<Bool> = [true, true],        // for each logger
+  accepted: List<(Pier, Int, Width)> = [],   // every reading of every acknowledged batch
+}
+
+fn Model.width_of(self, pier: Pier, number: Int) -> Width? {
+  (try @accepted.first_where(reading => reading.0 == pier and reading.1 == number)).2
+}
+
+fn Model.series(self, pier: Pier) -> List<(Int, Text)> {
+  [8, 9, 10, 11, 12].filter_map(number => (number, "{(try @width_of(pier, number)).text}"))
+}
+
+// Returns the acknowledgment, or the status of a refusal.
+fn Model.upload(edit self, logger: Logger, pier: Pier, batch: Batch) -> Text {
+  if not @has_key[Int(logger)] { return "401" }
+  if @loggers[Int(pier)] != logger { return "403" }
+
+  var after = copy self, stored = List<Int>(), duplicates = List<Int>(), conflicts = List<Int>()
+  for (number, width) in batch {
+    match after.width_of(pier, number) {
+      none => stored.push(number)
+      some(first) => if first == width { duplicates.push(number) } else { conflicts.push(number) }
+    }
+
+    after.accepted.push((pier, number, width))
+  }
+
+  if after.series(pier).size > quota { return "409" }
+  @accepted = after.accepted
+  json.object()
+    .put("stored", stored)
+    .put("duplicates", duplicates)
+    .put("conflicts", conflicts)
+    .finish()
+}
+
+fn answer_to(key: Str, pier: Pier, batch: Batch) -> Text {
+  readings = batch.map(((number, width)) => (Int(number), width.text))
+  reply = send_batch(with_key("logger", key), pier.gauge, readings)
+  if reply.status() == 200 { reply.body } else { "{reply.status()}" }
+}
+
+fn check_history(steps: [Step]) {
+  with_quota(quota, () => {
+    admin = signed_in("admin")
+    var model = Model {}, ended_keys = List<Text>()
+    var keys = Pier.all.map(pier => fit_gauge(admin, pier.gauge, model.loggers[Int(pier)].name))
+    for step in steps {
+      match step {
+        :upload(pier, batch) => {
+          logger = model.loggers[Int(pier)]
+          expect answer_to(keys[Int(logger)], pier, batch) == model.upload(logger, pier, batch)
+        }
+        :upload_by(logger, pier, batch) => {
+          expect answer_to(keys[Int(logger)], pier, batch) == model.upload(logger, pier, batch)
+        }
+        :replace_key(logger) => {
+          ended_keys.push(replace(edit keys[Int(logger)], new_key(admin, logger.name)))
+          model.has_key[Int(logger)] = true
+        }
+        :revoke_key(logger) => {
+          expect admin.delete("/loggers/{logger.name}/key").status()
+            == if model.has_key[Int(logger)] { 204 } else { 404 }
+          model.has_key[Int(logger)] = false
+        }
+        :hand_over(pier, logger) => {
+          amendment = json.object().put("bridge", "Mill Lane").put("logger", logger.name)
+          expect admin.put("/gauges/{pier.gauge}", amendment.finish()).status() == 204
+          model.loggers[Int(pier)] = logger
+        }
+        :restart(stop) => {
+          stop.run()
+          start([])
+        }
+      }
+
+      for pier in Pier.all {
+        expect series_seen_by(admin, pier.gauge) == model.series(pier)
+      }
+    }
+
+    for key in ended_keys { expect answer_to(key, :first, []) == "401" }
+  })
+}
+
+test "the server agrees with a plain list, whatever loggers and the admin do" (steps: Steps) {
+  set_time_limit(120s)
+  check_history(steps)
+}
+
+test "the server agrees with it on a gauge that's handed away and back, and fills up" {
+  check_history([
+    :upload(:first, [(10, :wide), (9, :narrow)]),
+    :hand_over(:first, :south),
+    :upload_by(:north, :first, [(8, :wide)]),
+    :revoke_key(:north),
+    :upload(:first, [(9, :wide), (12, :wide)]),
+    :hand_over(:first, :north),
+    :restart(:power_loss),
+    :upload(:first, [(8, :wide)]),
+    :replace_key(:north),
+    :upload(:first, [(8, :wide), (11, :wide)]),
+    :upload(:first, [(11, :narrow), (11, :wide), (10, :wide)]),
+    :upload(:second, [(8, :narrow)]),
+  ])
+}
