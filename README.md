@@ -53,26 +53,46 @@ NOTES.md has the other limits, and the questions that the spec leaves open.
 
 ## What's proved, and what's tested
 
-**Proved,** taking the store library's word for how its tables behave:
+**Proved,** taking the store library's word for how its tables behave and who a change is made for:
 
-- Merging a batch gives a gauge the union of its numbers and the batch's. A new number gets the first
-  value that was sent for it, and other gauges are left alone.
-- Merging a batch with no new numbers changes no readings.
-- A merge reports as `stored` exactly the numbers that the series gained, once each, and as
+- An accepted upload gives the gauge in its path the union of its numbers and the whole batch's. A
+  new number gets the first value that was sent for it, and other gauges are left alone.
+- A batch with no new numbers changes no readings.
+- The acknowledgment has as `stored` exactly the numbers that the series gained, once each, and as
   `conflicts` exactly those sent with a value that the series doesn't have. A number in `duplicates`
-  was sent with the value that the series has, and every number of the batch is reported.
-- No route changes or removes a stored reading.
+  was sent with the value that the series has. Every number of the batch is listed, and there are as
+  many entries as readings.
+- Once a batch has been read and its key recognized, the service's own code refuses it for just two
+  reasons: the caller isn't that gauge's logger, or its new numbers would take the gauge past its
+  quota. So a full gauge still acknowledges a resend. The store may refuse too, as on a full disk.
+- A caller who isn't the gauge's logger gets the same refusal whether or not the gauge exists, and
+  whatever it holds.
+- No route changes or removes a stored reading, or removes a gauge.
 - No route adds a reading unless its caller has the key that's on record for that gauge's logger.
-  Recognizing a key, and keeping that record, are only tested.
+- No route changes a gauge, or which key is on record for a logger, unless its caller has the admin's
+  role. package.stet keeps routes from giving anyone a role.
+- Each page that's read for a sheet has only that gauge's stored readings in the range asked for, in
+  rising order. It leaves one out only if the page is full and that reading comes later.
 
-**Checked on every change:** those last two again, and that only an admin changes a gauge or a key.
+The three rules that begin "No route" are also **checked on every change,** as the server runs.
 
-**Only tested:**
+**Only tested,** where those proofs stop:
 
 - Acknowledged readings survive kills, shutdowns, power cuts and disk faults, in simulation, and
-  SIGKILL and SIGTERM on the built program. A batch is saved whole or not at all.
+  SIGKILL and SIGTERM on the built program. A batch is saved whole or not at all, and one that's
+  refused with `gauge_full` leaves nothing behind.
 - A logger that half-closes gets its acknowledgment, even from a busy server, and an upload that's cut
-  off stores nothing.
-- Reading a batch's JSON, passing it to the merge, and sending the acknowledgment.
-- The sheet has the series in order, with each number once.
-- Who may use each route, and the limits. slow/full_gauge.py fills a gauge to its quota and downloads it.
+  off stores nothing. Both hold with a content-length and with chunks.
+- Reading a batch's JSON, where one instant may be written in any UTC offset, and writing the
+  acknowledgment as JSON, with its lists in the batch's order.
+- Recognizing a key or an admin, and recording the right key and logger. A key that's revoked or
+  replaced, or a gauge that's handed over, stays so after a power cut, and stops an upload that's
+  still arriving.
+- Joining the pages into a sheet and writing its cells, even while batches arrive. A download that a
+  stop cuts off ends in an error that its client can see. A proxy in front has to pass that on.
+- Who may use each route, and that no other reply tells a logger or a stranger about another gauge.
+- The limits. The tests reach a small quota, and slow/full_gauge.py fills a gauge to the real one and
+  downloads it.
+
+src/model.tests also compares the whole server with a plain list, over generated uploads, changes of
+keys and loggers, and restarts.
