@@ -88,8 +88,9 @@ The three rules that begin "No route" are also **checked on every change,** as t
 - Recognizing a key or an admin, and recording the right key and logger. A key that's revoked or
   replaced, or a gauge that's handed over, stays so after a power cut, and stops an upload that's
   still arriving.
-- Joining the pages into a sheet and writing its cells, even while batches arrive. A download that a
-  stop cuts off ends in an error that its client can see. A proxy in front has to pass that on.
+- Asking for the right pages, joining them into a sheet and writing its cells, even while batches
+  arrive. A download that a stop cuts off ends in an error that its client can see. A proxy in front
+  has to pass that on.
 - Who may use each route, and that no other reply tells a logger or a stranger about another gauge.
 - The limits. The tests reach a small quota, and slow/full_gauge.py fills a gauge to the real one and
   downloads it.

@@ -32,9 +32,11 @@ fn upload(caller: SignedIn<Text>, request: Request, gauge: Str, batch: Batch) ->
     given_gauge == gauge and given_batch == batch.readings
   }
 
-  // Nothing is acknowledged unless the store has taken the change.
+  // Nothing is acknowledged unless the store has taken the change, or refused before it has tried.
   claim if succeeds {
     last saved_state.Database<State>.write returned reply and identical(result, reply)
+  } else {
+    any saved_state.Database<State>.write failed refusal { fails e and identical(e, refusal) }
   }
 
   // Sequence numbers already make a resend safe. A replayed reply would report old readings as
@@ -48,6 +50,7 @@ fn upload(caller: SignedIn<Text>, request: Request, gauge: Str, batch: Batch) ->
 
     // `accept` alone decides, for this caller, and the reply is its acknowledgment.
     claim accept.calls.size == 1 and fails == (accept failed _)
+    claim every accept failed refusal { fails e and identical(e, refusal) }
     claim before accept(_, caller_id, _, _, _) { caller_id == (old tx).user_id }
     claim before http.json_of<Acknowledgment>(status, sent) {
       status == 200 and last accept returned acknowledgment and sent == acknowledgment
