@@ -178,3 +178,20 @@ test "a shutdown lets a download finish, if its client reads on" {
     expect downloaded.is_whole and rows_of(downloaded.sheet) == stored
   })
 }
+
+test "an engineer who is removed in mid-download gets no reading that's stored afterward" {
+  with_server(() => {
+    admin = signed_in("admin")
+    north = with_key("north", fit_gauge(admin, "pier-1", "north"))
+    stored = store_long_series(north)
+    id = enroll(admin, "eve").text_at("id")
+    downloaded = download_around(signed_in("eve"), () => {
+      expect admin.delete("/engineers/{id}").status() == 204
+      expect send_batch(north, "pier-1", [(2 * stored.size, "7.77")]).status() == 200
+    })
+
+    has_later_reading = downloaded.sheet.contains("7.77")
+    expect not has_later_reading
+    expect not downloaded.is_whole
+  })
+}
