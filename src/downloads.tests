@@ -179,19 +179,46 @@ test "a shutdown lets a download finish, if its client reads on" {
   })
 }
 
-test "an engineer who is removed in mid-download gets no reading that's stored afterward" {
+type LossOfAccess = removal | logout | new_password
+
+test "a session that ends in mid-download gets no reading that's stored afterward" {
   with_server(() => {
     admin = signed_in("admin")
     north = with_key("north", fit_gauge(admin, "pier-1", "north"))
     stored = store_long_series(north)
     id = enroll(admin, "eve").text_at("id")
-    downloaded = download_around(signed_in("eve"), () => {
-      expect admin.delete("/engineers/{id}").status() == 204
+    eve = signed_in("eve")
+    loss = each(LossOfAccess.all)
+    downloaded = download_around(eve, () => {
+      change = `{"password":"eve password","new_password":"only I know it"}`
+      match loss {
+        :removal => { expect admin.delete("/engineers/{id}").status() == 204 }
+        :logout => { expect eve.post("/logout", "").status() == 204 }
+        :new_password => {
+          expect signed_in("eve").put("/password", change).status() == 200
+        }
+      }
+
       expect send_batch(north, "pier-1", [(2 * stored.size, "7.77")]).status() == 200
     })
 
     has_later_reading = downloaded.sheet.contains("7.77")
     expect not has_later_reading
     expect not downloaded.is_whole
+  })
+}
+
+test "a download goes on when other sessions end, even the same engineer's" {
+  with_server(() => {
+    admin = signed_in("admin")
+    stored = store_long_series(with_key("north", fit_gauge(admin, "pier-1", "north")))
+    _ = enroll(admin, "eve")
+    other_id = enroll(admin, "fay").text_at("id")
+    downloaded = download_around(signed_in("eve"), () => {
+      expect signed_in("eve").post("/logout", "").status() == 204
+      expect admin.delete("/engineers/{other_id}").status() == 204
+    })
+
+    expect downloaded.is_whole and rows_of(downloaded.sheet) == stored
   })
 }

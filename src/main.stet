@@ -15,7 +15,18 @@ import ./downloads
 import ./gauges
 import ./loggers
 import ./uploads
-import ./state { admin_role, database }
+import ./state { admin_role, database, State }
+
+// A streamed reply can outlast its caller's access. So whatever it has read is sent only if they
+// were still signed in afterward.
+claim before http.BodyWriter.add(_, _) inside http.Stream.send_with {
+  after saved_state.Database<State>.read returned _ {
+    http.BodyWriter.still_signed_in returned :yes
+  }
+}
+
+// No route gets around that by streaming in another way.
+claim never uses http.Stream.write except [http.Stream.send_with, http.BodyWriter.add]
 
 fn add_routes(edit router: http.Router<Text>) {
   accounts.add_routes(edit router)
