@@ -27,6 +27,8 @@
    off stores nothing.
 8. A sheet has every reading that was stored before its download began, or else the download breaks
    off with an error. A cut sheet never passes for a whole one.
+9. Once my session has ended, by removal, a logout or a new password, a download that it began gets
+   nothing that's read afterward, and breaks off with an error.
 
 ## Other rules that a user would notice
 

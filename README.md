@@ -73,6 +73,7 @@ NOTES.md has the other limits, and the questions that the spec leaves open.
   role. package.stet keeps routes from giving anyone a role.
 - Each page that's read for a sheet has only that gauge's stored readings in the range asked for, in
   rising order. It leaves one out only if the page is full and that reading comes later.
+- A page is sent only if, after it was read, the server found that its caller was still signed in.
 
 The three rules that begin "No route" are also **checked on every change,** as the server runs.
 
@@ -91,6 +92,7 @@ The three rules that begin "No route" are also **checked on every change,** as t
 - Asking for the right pages, joining them into a sheet and writing its cells, even while batches
   arrive. A download that a stop cuts off ends in an error that its client can see. A proxy in front
   has to pass that on.
+- Noticing that a session has ended, which stops its downloads and nobody else's.
 - Who may use each route, and that no other reply tells a logger or a stranger about another gauge.
 - The limits. The tests reach a small quota, and slow/full_gauge.py fills a gauge to the real one and
   downloads it.

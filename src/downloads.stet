@@ -27,6 +27,14 @@ fn download(_: SignedIn<Text>, edit out: http.Stream, request: Request, gauge: S
     sheet.write_row(["seq", "taken_at", "width_mm"])
     loop {
       page = database.read(request, state => page_of(state.readings, gauge, next, span.through))
+
+      // The server's own check comes only every 30 s, in which a whole series could be sent.
+      match to.still_signed_in() {
+        :yes => {}
+        :no => fail error.new(401)
+        :unknown => fail error.unavailable("the caller's session couldn't be checked")
+      }
+
       for ((_, seq), reading) in page { sheet.write_row(cells_of(seq, reading)) }
       to.add(sheet.take_text())
       ((_, last_sent), _) = page.last() else break
