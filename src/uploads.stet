@@ -27,9 +27,16 @@ pub data Quota { readings_per_gauge: Int = 10_000_000 }
 
 // The store syncs the change to disk before the acknowledgment is sent.
 fn upload(caller: SignedIn<Text>, request: Request, gauge: Str, batch: Batch) -> Response {
-  // `accept` gets the gauge in the path and all of the batch.
-  claim before accept(_, _, given_gauge, given_batch, _) {
-    given_gauge == gauge and given_batch == batch.readings
+  // `accept` gets the gauge in the path, all of the batch, and the server's own quota.
+  claim before accept(_, _, given_gauge, given_batch, given_quota) {
+    given_gauge == gauge
+      and given_batch == batch.readings
+      and any settings.Given<Quota>.get returned set { given_quota == set.readings_per_gauge }
+  }
+
+  // The store is told never to replay an earlier reply in place of running the change.
+  claim before saved_state.Database<State>.write<rules.Actor<Text>>(_, _, author, _) {
+    last rules.Actor<Text>.ignore_idempotency_key returned ignoring and identical(author, ignoring)
   }
 
   // Nothing is acknowledged unless the store has taken the change, or refused before it has tried.
