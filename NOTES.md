@@ -38,7 +38,8 @@
 - A width is in millimeters, may be negative, and has at most six decimal places. Nothing is rounded.
 - `taken_at` is an RFC 3339 time, kept to the nanosecond, and sheets show it in UTC. The same instant
   in another offset is the same value. It isn't compared with the server's clock, so a logger whose
-  clock is wrong loses no readings.
+  clock is wrong loses no readings, as long as it sends a date that exists.
+- A time's digits past the nanosecond are dropped, and a leap second is kept as the second after it.
 - One bad reading or unknown field gets the whole batch a 400. An empty batch is acknowledged.
 - An acknowledgment's lists are in the batch's order. A number that comes twice in a batch counts as
   resent, and so can be in more than one list.

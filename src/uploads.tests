@@ -58,6 +58,22 @@ test "a resent time is compared as an instant, however it's written" {
   })
 }
 
+test "a time that can't be kept as it's written is stored as the instant that NOTES.md gives" {
+  with_server(() => {
+    north = north_logger()
+    (sent, kept) = each(
+      ("2027-03-01T08:00:00.9999999999Z", "2027-03-01T08:00:00.999999999Z"),
+      ("2016-12-31T23:59:60Z", "2017-01-01T00:00:00Z"),
+    )
+
+    expect resend_taken_at(north, sent) == stored_one
+    expect signed_in("admin").get("/gauges/pier-1/readings.csv").body.contains("1,{kept},0.41")
+    for same in [sent, kept] {
+      expect resend_taken_at(north, same) == `{"stored":[],"duplicates":[1],"conflicts":[]}`
+    }
+  })
+}
+
 fn resend_taken_at(logger: TestClient, taken_at: Str) -> Text {
   batch = batch_of([(1, "0.41")]).replace("2027-03-01T08:00:00Z", taken_at)
   expect batch.contains(taken_at)

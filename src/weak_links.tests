@@ -105,7 +105,10 @@ test "a batch that trickles in over minutes is stored" {
   with_server(() => {
     north = with_key("north", fit_gauge(signed_in("admin"), "pier-1", "north"))
     slow = north.with_slow_body(3m).with_timeout(4m)
-    expect send_batch(slow, "pier-1", two_readings).body == both_stored
+
+    // The larger body is read after sign-in, which mustn't count toward the request's time limit.
+    body = batch_of(two_readings) + " ".repeat(each(0, 200_000))
+    expect slow.post("/gauges/pier-1/readings", body).body == both_stored
   })
 }
 
