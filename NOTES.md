@@ -6,10 +6,21 @@
   this upload. So a resent batch is acknowledged with an empty `stored`, and its numbers are listed
   under `duplicates` or `conflicts`. A logger may forget every reading of a batch that got a 200.
 - **What is a reading's "value"?** We took it as the width and the time it was taken. A resent
-  number that differs in either is a conflict.
+  number that differs in either is a conflict. Times that differ only past the nanosecond are the
+  same value. We could refuse such times, but a logger that sends them could then store nothing.
 - **What if a replacement logger counts from 0 again?** Sequence numbers belong to the gauge, so its
   readings would be conflicts, and wouldn't be kept. It has to count on from the last number, or the
-  gauge has to be registered again under a new name.
+  gauge has to be registered again under a new name. Otherwise it gets a 200 and forgets them, and no
+  engineer is told. We could keep the values that lose, and show engineers each gauge's conflicts.
+- **Should one bad reading hold up its batch?** It does, so a logger that resends a batch unchanged
+  never stores its good readings. A clock that says `2000-00-00`, or a float that's written as
+  `0.30000000000000004`, is enough. We could store the rest and list the bad ones as rejected.
+- **Is 10 million readings enough for a gauge?** The spec has no limit. Ours lasts 19 years at a
+  reading a minute, but 116 days at one a second, and a faulty logger can reach it in a minute. A full
+  gauge has to be registered again under a new name. We could let an admin raise its limit.
+- **How is an admin shut out?** They can't be, even by another admin, so someone who steals an admin's
+  password and changes it stays in. We could let the operator start the server with a higher-ranking
+  admin, who may remove the others.
 - **Who may see which bridge?** The spec doesn't say, so every engineer may download every gauge.
 
 ## Rules that must always hold
@@ -53,4 +64,5 @@
 - A gauge that's handed to another logger keeps its series, and the old logger is refused from then on.
 - Nobody can sign up or reset a password. An admin removes the engineer and adds them again. To get
   another admin, start the server with a new `ADMIN_NAME`. An admin can't be removed.
+- An upload updates its key's `key_last_used_at`, even if it has no new numbers.
 - Of a batch that arrives during a download, the sheet may have all, some or none.

@@ -31,7 +31,8 @@ Upload a batch as that logger, and download the series:
 The acknowledgment is `{"stored":[1],"duplicates":[],"conflicts":[]}`. `stored` has the numbers that
 were new, `duplicates` those that were already there with the same value, and `conflicts` those that
 were there with another value, which is kept. After a 200, the logger may forget the batch. After
-anything else, it has to keep the batch, which is always safe to send again.
+anything else, it has to keep the batch, which is always safe to send again. But a 400 or a 413
+will only come again, until the logger mends the `field` that's named or splits the batch.
 
 | Route | Who | What it does |
 |-|-|-|
@@ -61,7 +62,7 @@ NOTES.md has the other limits, and the questions that the spec leaves open.
 - The acknowledgment has as `stored` exactly the numbers that the series gained, once each, and as
   `conflicts` exactly those sent with a value that the series doesn't have. A number in `duplicates`
   was sent with the value that the series has. Every number of the batch is listed, and there are as
-  many entries as readings.
+  many entries as readings. An idempotency key never gets an earlier acknowledgment replayed.
 - Once a batch has been read and its key recognized, the service's own code refuses it for just two
   reasons: the caller isn't that gauge's logger, or its new numbers would take the gauge past its
   quota. So a full gauge still acknowledges a resend. The store may refuse too, as on a full disk.
