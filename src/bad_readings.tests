@@ -1,6 +1,8 @@
 // Batches from a logger whose clock, sensor or number formatting is at fault.
+import json
 import server/scenarios { Reply, TestClient }
-import ./scenes { fit_gauge, series_seen_by, signed_in, with_key, with_server }
+import ./series { Millimeters }
+import ./scenes { fit_gauge, series_seen_by, signed_in, with_key, with_quota, with_server }
 
 with scenarios
 
@@ -76,5 +78,195 @@ test "a bad reading is rejected alone, and a long width is rounded" {
     unregistered = send_entries(north, [good, reading(12, "null")], "pier-9")
     expect unregistered.status() == 403 and unregistered.text_at("error") == "not_your_gauge"
     expect series_seen_by(admin, "pier-1") == sheet
+  })
+}
+
+// Ways to write each field's value, where "" leaves the field out.
+table SeqForm | text: Str          | is_good: Bool {
+  one         | "1"                | true
+  two         | "2.0"              | true
+  three       | "3"                | true
+  last        | "9007199254740991" | true
+  missing     | ""                 | false
+  null        | "null"             | false
+  negative    | "-1"               | false
+  too_large   | "9007199254740992" | false
+  fraction    | "1.5"              | false
+  exponent    | "1e0"              | false
+  quoted      | `"1"`              | false
+}
+
+table TimeForm | text: Str                     | is_good: Bool {
+  utc          | `"2027-01-07T08:00:00Z"`      | true
+  offset       | `"2027-01-07T08:00:00+02:00"` | true
+  missing      | ""                            | false
+  null         | "null"                        | false
+  no_such_day  | `"2027-02-30T08:00:00Z"`      | false
+  no_offset    | `"2027-01-07T08:00:00"`       | false
+  seconds      | "1799308800"                  | false
+  nul          | `"\u0000"`                    | false
+  surrogate    | `"\ud83d"`                    | false
+}
+
+table WidthForm   | text: Str       | is_good: Bool {
+  plain           | "0.41"          | true
+  noisy           | "0.41000000238" | true
+  quoted          | `"-0.5"`        | true
+  missing         | ""              | false
+  null            | "null"          | false
+  too_large       | "1e30"          | false
+  word            | `"NaN"`         | false
+  quoted_exponent | `"1e2"`         | false
+  quoted_plus     | `"+1"`          | false
+  object          | `{"mm":[0.41]}` | false
+}
+
+// The names of the fields that aren't known, in the order they're sent.
+type Extras = nothing | two | odd
+
+fn Extras.names(self) -> List<Str> {
+  match self {
+    :nothing => []
+    :two => ["temp_c", "battery"]
+    :odd => ["", "Seq"]
+  }
+}
+
+table NotAnObject | text: Str {
+  null            | "null"
+  number          | "7"
+  string          | `"seq"`
+  list            | `[1,"2027-01-07T08:00:00Z",0.41]`
+}
+
+data Fields { seq: SeqForm, time: TimeForm, width: WidthForm, extras: Extras, is_reversed: Bool }
+
+// The first case keeps good readings common.
+type Drawn = good(Number, is_wide: Bool) | any_object(Fields) | other(NotAnObject)
+type Number = Int where 1 <= it <= 4
+type DrawnBatch = List<Drawn> where it.size <= 8
+type DrawnBatches = List<DrawnBatch> where it.size <= 6
+
+fn Fields.fault(self) -> Str? {
+  if not @seq.is_good { return "seq" }
+  if not @time.is_good { return "taken_at" }
+  if not @width.is_good { return "width_mm" }
+  @extras.names().first()
+}
+
+fn Fields.text(self) -> Text {
+  var known = [("seq", @seq.text), ("taken_at", @time.text), ("width_mm", @width.text)]
+    .filter(((_, value)) => value != "")
+    .map(((name, value)) => "\"{name}\":{value}")
+  extras = @extras.names().map(name => "\"{name}\":4")
+  members = if @is_reversed { extras + known.reversed() } else { known + extras }
+  "\{{members.join(",")}}"
+}
+
+// pier-1 gets each batch as it was drawn, and pier-2 gets only its good readings.
+fn expect_bad_readings_change_nothing(quota: Int, batches: [List<Drawn>]) {
+  with_quota(quota, () => {
+    admin = signed_in("admin")
+    north = with_key("north", fit_gauge(admin, "pier-1", "north"))
+    south = with_key("south", fit_gauge(admin, "pier-2", "south"))
+    for batch in batches {
+      var entries = List<Text>(), good = List<Text>(), rejected = List<Text>()
+      for index, drawn in batch {
+        match drawn {
+          :good(seq, is_wide) => {
+            entry = reading(seq, if is_wide { "0.41" } else { "-0.5" })
+            entries.push(entry)
+            good.push(entry)
+          }
+          :any_object(fields) => {
+            entries.push(fields.text())
+            match fields.fault() {
+              none => good.push(fields.text())
+              some(field) => rejected.push("\{\"index\":{index},\"field\":{json.quote(field)}}")
+            }
+          }
+          :other(value) => {
+            entries.push(value.text)
+            rejected.push("\{\"index\":{index},\"field\":null}")
+          }
+        }
+      }
+
+      (mixed, clean) = (send_entries(north, entries), send_entries(south, good, "pier-2"))
+      expect mixed.status() == clean.status()
+      if clean.status() == 200 {
+        expect clean.json_at("rejected") == "[]"
+        expect mixed.body
+          == clean.body.replace(`"rejected":[]`, "\"rejected\":[{rejected.join(",")}]")
+        expect ["stored", "duplicates", "conflicts", "rejected"].sum(
+          list => mixed.int_at("{list}.size")
+        ) == batch.size
+      } else {
+        expect mixed.text_at("error") == "gauge_full"
+      }
+
+      expect admin.get("/gauges/pier-1/readings.csv").body
+        == admin.get("/gauges/pier-2/readings.csv").body
+    }
+  })
+}
+
+test "any batch is treated as if it had been sent without its bad readings" (
+  batches: DrawnBatches,
+) {
+  set_time_limit(120s)
+  expect_bad_readings_change_nothing(quota: 3, batches.map(batch => copy batch[..]))
+}
+
+test "every mix of good and bad fields is rejected for the first that's at fault" {
+  extras = each(Extras.all)
+  is_reversed = each(false, true)
+  expect_bad_readings_change_nothing(quota: 4, SeqForm.all.map(seq => {
+    TimeForm.all.flat_map(time => {
+      WidthForm.all.map(width => Drawn.any_object(Fields { seq, time, width, extras, is_reversed }))
+    })
+  }))
+}
+
+type Digit = Int where 0 <= it <= 9
+type Nanometers = Int where 0 <= it < Int.max_value()
+type Shift = Int where -30 <= it <= 30
+type Notation = plain | quoted | exponent(Shift)
+
+// A width that's written with `rest` after its sixth decimal place.
+data LongWidth { is_negative: Bool, nanometers: Nanometers, rest: List<Digit>, notation: Notation }
+
+fn LongWidth.text(self) -> Text {
+  shift = if @notation is :exponent(by) { Int(by) } else { 0 }
+  padding = "0".repeat(40)
+  digits = padding + "{@nanometers}" + @rest.map(digit => "{digit}").join("") + padding
+  point = digits.size - padding.size - @rest.size - 6 - shift
+  whole = digits[digits.skip(0, "0")..].first_bytes(max(point - digits.skip(0, "0"), 0))
+  number = "{if @is_negative { "-" } else { "" }}{whole.pad_start(1, '0')}.{digits[point..]}"
+  match @notation {
+    :plain => number
+    :quoted => json.quote(number)
+    :exponent(_) => "{number}e{shift}"
+  }
+}
+
+fn LongWidth.rounded(self) -> Text {
+  size = if @rest.first() is some(5..=9) { @nanometers + 1 } else { @nanometers }
+  Millimeters.units(if @is_negative { -size } else { size }).text().without_trailing_zeros()
+}
+
+test "any width is kept as the nearest with six places, and a half goes away from zero" (
+  widths: List<LongWidth>,
+) {
+  set_time_limit(120s)
+  with_server(() => {
+    admin = signed_in("admin")
+    north = with_key("north", fit_gauge(admin, "pier-1", "north"))
+    sent = List.filled_by(widths.size, i => reading(i, widths[i].text()))
+    expect send_entries(north, sent).status() == 200
+    expect series_seen_by(admin, "pier-1").map(row => row.1) == widths.map(width => width.rounded())
+
+    resent = List.filled_by(widths.size, i => reading(i, widths[i].rounded()))
+    expect send_entries(north, resent).int_at("duplicates.size") == widths.size
   })
 }
