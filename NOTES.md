@@ -12,9 +12,6 @@
   readings would be conflicts, and wouldn't be kept. It has to count on from the last number, or the
   gauge has to be registered again under a new name. Otherwise it gets a 200 and forgets them, and no
   engineer is told. We could keep the values that lose, and show engineers each gauge's conflicts.
-- **Should one bad reading hold up its batch?** It does, so a logger that resends a batch unchanged
-  never stores its good readings. A clock that says `2000-00-00`, or a float that's written as
-  `0.30000000000000004`, is enough. We could store the rest and list the bad ones as rejected.
 - **Is 10 million readings enough for a gauge?** The spec has no limit. Ours lasts 19 years at a
   reading a minute, but 116 days at one a second, and a faulty logger can reach it in a minute. A full
   gauge has to be registered again under a new name. We could let an admin raise its limit.
@@ -40,18 +37,29 @@
    off with an error. A cut sheet never passes for a whole one.
 9. Once my session has ended, by removal, a logout or a new password, a download that it began gets
    nothing that's read afterward, and breaks off with an error.
+10. A bad reading never affects the others in my batch. They're stored and acknowledged exactly as if
+    I had sent the batch without it.
+11. Every reading of an acknowledged batch is reported exactly once, as stored, duplicate, conflict or
+    rejected, and a rejected one stores nothing.
 
 ## Other rules that a user would notice
 
 - A gauge's or logger's name is 1 to 64 ASCII letters, digits, `-` or `_`, and case matters. A bridge's
   is up to 200 bytes. A gauge can't be renamed.
-- A sequence number is 0 to 2^53 - 1, and a series may have gaps.
-- A width is in millimeters, may be negative, and has at most six decimal places. Nothing is rounded.
+- A sequence number is 0 to 2^53 - 1, and a series may have gaps. It has no quotes or exponent, and
+  may end in `.0` if it has at most 15 digits before that.
+- A width is in millimeters, and may be negative, or in quotes if it has no exponent. It's rounded to
+  six decimal places from its digits as sent, halves away from zero, and that's its value, for
+  duplicates and conflicts too. It's bad if it's then beyond about 9.2e12, either way.
 - `taken_at` is an RFC 3339 time, kept to the nanosecond, and sheets show it in UTC. The same instant
   in another offset is the same value. It isn't compared with the server's clock, so a logger whose
   clock is wrong loses no readings, as long as it sends a date that exists.
 - A time's digits past the nanosecond are dropped, and a leap second is kept as the second after it.
-- One bad reading or unknown field gets the whole batch a 400. An empty batch is acknowledged.
+- A rejected reading doesn't use up its number or the gauge's quota, but counts toward a batch's
+  5,000. A batch is acknowledged even if it's empty, or all of it is rejected.
+- A body that isn't JSON, repeats a field's name, or isn't an object with just a `readings` list gets
+  400. That and every other refusal takes the whole batch. Names that are nested over 100 levels deep
+  aren't compared, so only their reading is rejected. Half a surrogate pair is read as U+FFFD.
 - An acknowledgment's lists are in the batch's order. A number that comes twice in a batch counts as
   resent, and so can be in more than one list.
 - A conflict is reported only to the logger. The value that lost isn't kept.

@@ -28,11 +28,19 @@ Upload a batch as that logger, and download the series:
       --json '{"readings": [{"seq": 1, "taken_at": "2027-01-07T08:00:00Z", "width_mm": 0.41}]}'
     curl 127.0.0.1:8080/gauges/pier-1/readings.csv -H "Authorization: Bearer $TOKEN"
 
-The acknowledgment is `{"stored":[1],"duplicates":[],"conflicts":[]}`. `stored` has the numbers that
-were new, `duplicates` those that were already there with the same value, and `conflicts` those that
-were there with another value, which is kept. After a 200, the logger may forget the batch. After
-anything else, it has to keep the batch, which is always safe to send again. But a 400 or a 413
-will only come again, until the logger mends the `field` that's named or splits the batch.
+The acknowledgment is `{"stored":[1],"duplicates":[],"conflicts":[],"rejected":[]}`.
+
+- `stored` has the numbers that were new.
+- `duplicates` has those that were already there with the same value.
+- `conflicts` has those that were there with another value, which stays. The new one isn't kept.
+- `rejected` has the bad readings, which aren't kept, as in `{"index":1,"field":"taken_at"}`. `index`
+  counts from 0 in the batch. `field` is the first of `seq`, `taken_at` and `width_mm` that's missing
+  or bad, or else the first unknown field. It's null for an entry that isn't an object.
+
+After a 200, the logger should set aside its conflicts and rejected readings for an inspector, without
+resending them, and forget the rest. After anything else, it has to keep the batch, which is always
+safe to send again. But a 400 or a 413 will only come again, until the logger mends the body or splits
+the batch. A replacement logger has to count on from its gauge's last number.
 
 | Route | Who | What it does |
 |-|-|-|

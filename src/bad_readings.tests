@@ -82,18 +82,20 @@ test "a bad reading is rejected alone, and a long width is rounded" {
 }
 
 // Ways to write each field's value, where "" leaves the field out.
-table SeqForm | text: Str          | is_good: Bool {
-  one         | "1"                | true
-  two         | "2.0"              | true
-  three       | "3"                | true
-  last        | "9007199254740991" | true
-  missing     | ""                 | false
-  null        | "null"             | false
-  negative    | "-1"               | false
-  too_large   | "9007199254740992" | false
-  fraction    | "1.5"              | false
-  exponent    | "1e0"              | false
-  quoted      | `"1"`              | false
+table SeqForm | text: Str            | is_good: Bool {
+  one         | "1"                  | true
+  two         | "2.0"                | true
+  three       | "3"                  | true
+  last        | "9007199254740991"   | true
+  missing     | ""                   | false
+  null        | "null"               | false
+  negative    | "-1"                 | false
+  too_large   | "9007199254740992"   | false
+  fraction    | "1.5"                | false
+  two_zeros   | "1.00"               | false
+  long_float  | "1000000000000000.0" | false
+  exponent    | "1e0"                | false
+  quoted      | `"1"`                | false
 }
 
 table TimeForm | text: Str                     | is_good: Bool {
@@ -226,6 +228,36 @@ test "every mix of good and bad fields is rejected for the first that's at fault
       WidthForm.all.map(width => Drawn.any_object(Fields { seq, time, width, extras, is_reversed }))
     })
   }))
+}
+
+test "widths at the edges are kept or rejected, however long they are" {
+  zeros = "0".repeat(100_000)
+  cases: List<(Text, Text?)> = [
+    ("9223372036854.7758074999", "9223372036854.775807"),
+    ("9223372036854.7758075", none),
+    ("-9223372036854.7758084999", "-9223372036854.775808"),
+    ("-9223372036854.7758085", none),
+    ("99999999999999.9999999", none),
+    ("0.9999995", "1"),
+    ("-0.0000004", "0"),
+    ("5E-7", "0.000001"),
+    ("9e-8", "0"),
+    ("1e-99999999999999999999", "0"),
+    ("0e99999999999999999999", "0"),
+    ("1e99999999999999999999", none),
+    ("0.{zeros}41e100000", "0.41"),
+    ("0.4100005{zeros}1", "0.410001"),
+    ("[".repeat(100_000) + "]".repeat(100_000), none),
+  ]
+
+  with_server(() => {
+    admin = signed_in("admin")
+    north = with_key("north", fit_gauge(admin, "pier-1", "north"))
+    reply = send_entries(north, List.filled_by(cases.size, i => reading(i, cases[i].0)))
+    expect reply.int_at("rejected.size") == cases.count(it => it.1 is none)
+    rows = series_seen_by(admin, "pier-1")
+    for seq, (_, kept) in cases { expect rows.first_where(row => row.0 == seq)?.1 == kept }
+  })
 }
 
 type Digit = Int where 0 <= it <= 9

@@ -15,9 +15,12 @@ table Pier | gauge: Str {
   second   | "pier-10"
 }
 
-table Width | text: Str {
-  narrow    | "-0.5"
-  wide      | "0.41"
+// `kept` is what a sheet shows, or none for a width that's rejected.
+table Width | text: Str   | kept: Str? {
+  narrow    | "-0.5"      | "-0.5"
+  wide      | "0.41"      | "0.41"
+  noisy     | "0.4099995" | "0.41"
+  unknown   | "null"      | none
 }
 
 type Number = Int where 8 <= it <= 12
@@ -37,16 +40,18 @@ type Steps = List<Step> where it.size <= 20
 data Model {
   loggers: List<Logger> = [:north, :south],  // for each pier
   has_key: List<Bool> = [true, true],        // for each logger
-  accepted: List<(Pier, Int, Width)> = [],   // every reading of every acknowledged batch
+  accepted: List<(Pier, Int, Text)> = [],    // every good reading of every acknowledged batch
 }
 
-fn Model.width_of(self, pier: Pier, number: Int) -> Width? {
+fn Model.width_of(self, pier: Pier, number: Int) -> Text? {
   (try @accepted.first_where(reading => reading.0 == pier and reading.1 == number)).2
 }
 
 fn Model.series(self, pier: Pier) -> List<(Int, Text)> {
-  [8, 9, 10, 11, 12].filter_map(number => (number, "{(try @width_of(pier, number)).text}"))
+  [8, 9, 10, 11, 12].filter_map(number => (number, try @width_of(pier, number)))
 }
+
+data Rejected is json.Json { index: Int, field: Text }
 
 // Returns the acknowledgment, or the status of a refusal.
 fn Model.upload(edit self, logger: Logger, pier: Pier, batch: Batch) -> Text {
@@ -54,7 +59,13 @@ fn Model.upload(edit self, logger: Logger, pier: Pier, batch: Batch) -> Text {
   if @loggers[Int(pier)] != logger { return "403" }
 
   var after = copy self, stored = List<Int>(), duplicates = List<Int>(), conflicts = List<Int>()
-  for (number, width) in batch {
+  var rejected = List<Rejected>()
+  for index, (number, sent) in batch {
+    width = sent.kept else {
+      rejected.push(Rejected { index, field: "width_mm" })
+      continue
+    }
+
     match after.width_of(pier, number) {
       none => stored.push(number)
       some(first) => if first == width { duplicates.push(number) } else { conflicts.push(number) }
@@ -69,6 +80,7 @@ fn Model.upload(edit self, logger: Logger, pier: Pier, batch: Batch) -> Text {
     .put("stored", stored)
     .put("duplicates", duplicates)
     .put("conflicts", conflicts)
+    .put("rejected", rejected)
     .finish()
 }
 

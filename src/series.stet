@@ -17,20 +17,20 @@ pub data Reading { taken_at: time.Timestamp, width_mm: Millimeters }
 // order, with each number once. Readings are never removed, so they're on disk and not in memory.
 pub type Readings = store.Table<(Text, Int), Reading, store.OnDisk>
 
-// A reading as a logger sends it.
-pub data Sent is Json { seq: Seq, taken_at: time.Timestamp, width_mm: Millimeters }
+// A good reading from a logger's batch.
+pub data Sent { seq: Seq, taken_at: time.Timestamp, width_mm: Millimeters }
 
 fn Sent.reading(self) -> Reading { Reading { taken_at: @taken_at, width_mm: @width_mm } }
 
 // What became of a batch. Each of its readings adds its number to one list, in the batch's order.
-pub data Acknowledgment is Json {
+pub data Merged is Json {
   stored: List<Int>,      // The number was new.
   duplicates: List<Int>,  // The series already had this very reading.
   conflicts: List<Int>,   // The series already had another value, and keeps it.
 }
 
 // A number that comes twice in `batch` is treated as if it had been resent.
-pub fn merge(edit readings: Readings, gauge: Str, batch: [Sent]) -> Acknowledgment {
+pub fn merge(edit readings: Readings, gauge: Str, batch: [Sent]) -> Merged {
   claim is_merged(old readings, readings, gauge, batch)
   claim result.is_true_of(old readings, readings, gauge, batch)
   claim result.stored.size == count_new(old readings, gauge, batch)
@@ -48,7 +48,7 @@ pub fn merge(edit readings: Readings, gauge: Str, batch: [Sent]) -> Acknowledgme
     }
   }
 
-  Acknowledgment { stored, duplicates, conflicts }
+  Merged { stored, duplicates, conflicts }
 }
 
 // What it means to merge `batch` into a gauge's series.
@@ -79,8 +79,8 @@ pub spec fn is_merged(before: Readings, after: Readings, gauge: Str, batch: [Sen
   keeps_the_rest and is_union and first_value_wins and resend_is_harmless
 }
 
-// What an acknowledgment has to say about a merge.
-pub spec fn Acknowledgment.is_true_of(
+// What a logger has to be told about a merge.
+pub spec fn Merged.is_true_of(
   self,
   before: Readings,
   after: Readings,
@@ -100,7 +100,7 @@ pub spec fn Acknowledgment.is_true_of(
       == any sent in batch { sent.seq == seq and not has_value(after, gauge, sent) }
   }
 
-  // A logger forgets what's acknowledged, so it's never told that a missing reading is safe.
+  // A logger forgets its duplicates, so it's never told that a missing reading is safe.
   duplicates_are_safe = every seq in @duplicates {
     any sent in batch { sent.seq == seq and has_value(after, gauge, sent) }
   }

@@ -16,7 +16,7 @@ test "an older batch that comes late and overlaps takes its place in the series"
   var readings: Readings = store.Table()
   _ = merge(edit readings, "g", [sample(10, 410), sample(9, 409)])
   expect merge(edit readings, "g", [sample(2, 402), sample(9, 409)])
-    == Acknowledgment { stored: [2], duplicates: [9], conflicts: [] }
+    == Merged { stored: [2], duplicates: [9], conflicts: [] }
   expect series_of(readings, "g") == [sample(2, 402), sample(9, 409), sample(10, 410)]
 }
 
@@ -24,14 +24,14 @@ test "another width or another time is a conflict, and the first value stays" {
   var readings: Readings = store.Table()
   _ = merge(edit readings, "g", [sample(1, 400), sample(2, 400)])
   expect merge(edit readings, "g", [sample(1, 401), sample(2, 400, second: 1), sample(3, 400)])
-    == Acknowledgment { stored: [3], duplicates: [], conflicts: [1, 2] }
+    == Merged { stored: [3], duplicates: [], conflicts: [1, 2] }
   expect series_of(readings, "g") == [sample(1, 400), sample(2, 400), sample(3, 400)]
 }
 
 test "a number that comes again within a batch counts as resent" {
   var readings: Readings = store.Table()
   expect merge(edit readings, "g", [sample(1, 400), sample(1, 400), sample(1, 999)])
-    == Acknowledgment { stored: [1], duplicates: [1], conflicts: [1] }
+    == Merged { stored: [1], duplicates: [1], conflicts: [1] }
   expect series_of(readings, "g") == [sample(1, 400)]
 }
 
@@ -50,7 +50,7 @@ test "any batches in any order match a plain model" (batches: List<DrawnBatch>) 
     at = if drawn.is_first_gauge { 0 } else { 1 }
     batch = drawn.readings.map(it => sample(it.seq, it.micrometers, it.second))
 
-    var expected = Acknowledgment { stored: [], duplicates: [], conflicts: [] }
+    var expected = Merged { stored: [], duplicates: [], conflicts: [] }
     for sent in batch {
       if history[at].first_where(earlier => earlier.seq == sent.seq) is some(first) {
         if first == sent {

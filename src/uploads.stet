@@ -1,12 +1,14 @@
 // The route that loggers send their batches to.
 import error
+import format { Flat }
 import json { Json }
 import settings
 import server/http { Request, Response, SignedIn }
 import server/rules
 import server/saved_state
 import server/verbs { Verbs }
-import ./series { Acknowledgment, Sent }
+import ./entries { Entry, Rejection, good_readings }
+import ./series { Merged, Sent }
 import ./state { database, State }
 
 pub fn add_routes(edit router: http.Router<Text>) {
@@ -16,21 +18,18 @@ pub fn add_routes(edit router: http.Router<Text>) {
   router.with(options, group => group.write("POST /gauges/:gauge/readings", upload))
 }
 
-// A batch is one change, which other loggers wait for.
-type BatchReadings = List<Sent> where it.size <= 5000, "must have at most 5000 readings"
-
-data Batch is Json { readings: BatchReadings }
+data Acknowledgment is Json { merged: Flat<Merged>, rejected: List<Rejection> }
 
 // This keeps one faulty logger from filling the disk. The default is a reading a minute for 19
 // years, and only tests give another.
 pub data Quota { readings_per_gauge: Int = 10_000_000 }
 
 // The store syncs the change to disk before the acknowledgment is sent.
-fn upload(caller: SignedIn<Text>, request: Request, gauge: Str, batch: Batch) -> Response {
+fn upload(caller: SignedIn<Text>, request: Request, gauge: Str, body: http.Body) -> Response {
   // `accept` gets the gauge in the path, all of the batch, and the server's own quota.
   claim before accept(_, _, given_gauge, given_batch, given_quota) {
     given_gauge == gauge
-      and given_batch == batch.readings
+      and (last entries.read_batch(body.bytes) returned all_read and given_batch == all_read)
       and any settings.Given<Quota>.get returned set { given_quota == set.readings_per_gauge }
   }
 
@@ -39,12 +38,16 @@ fn upload(caller: SignedIn<Text>, request: Request, gauge: Str, batch: Batch) ->
     last rules.Actor<Text>.ignore_idempotency_key returned ignoring and identical(author, ignoring)
   }
 
-  // Nothing is acknowledged unless the store has taken the change, or refused before it has tried.
+  // Nothing is acknowledged unless the store has taken the change. Nothing that can be read is
+  // refused before it has tried.
   claim if succeeds {
     last saved_state.Database<State>.write returned reply and identical(result, reply)
   } else {
-    any saved_state.Database<State>.write failed refusal { fails e and identical(e, refusal) }
+    (any saved_state.Database<State>.write failed refusal { fails e and identical(e, refusal) })
+      or (any entries.read_batch failed refusal { fails e and identical(e, refusal) })
   }
+
+  batch = entries.read_batch(body.bytes)
 
   // Sequence numbers already make a resend safe. A replayed reply would report old readings as
   // newly stored, and a logger that reused a key would have its new ones refused.
@@ -52,7 +55,7 @@ fn upload(caller: SignedIn<Text>, request: Request, gauge: Str, batch: Batch) ->
   quota = settings.Given<Quota>.get().readings_per_gauge
   database.write(request, logger, (state, tx) => {
     claim if succeeds {
-      series.is_merged((old state).readings, state.readings, gauge, batch.readings)
+      series.is_merged((old state).readings, state.readings, gauge, good_readings(batch))
     }
 
     // `accept` alone decides, for this caller, and the reply is its acknowledgment.
@@ -67,7 +70,7 @@ fn upload(caller: SignedIn<Text>, request: Request, gauge: Str, batch: Batch) ->
       last http.json_of<Acknowledgment> returned reply and identical(result, reply)
     }
 
-    http.json_of(200, accept(edit state, tx.user_id, gauge, batch.readings, quota))
+    http.json_of(200, accept(edit state, tx.user_id, gauge, batch, quota))
   })
 }
 
@@ -81,13 +84,18 @@ fn accept(
   edit state: State,
   caller_id: Str,
   gauge: Str,
-  batch: [Sent],
+  batch: [Entry],
   quota: Int,
 ) -> Acknowledgment {
-  // The whole batch goes into that gauge's series, and the acknowledgment says what became of it.
+  // The good readings go into that gauge's series, and the acknowledgment says what became of them.
   claim if succeeds {
-    series.is_merged((old state).readings, state.readings, gauge, batch)
-      and result.is_true_of((old state).readings, state.readings, gauge, batch)
+    series.is_merged((old state).readings, state.readings, gauge, good_readings(batch))
+      and result.merged.value.is_true_of(
+        (old state).readings,
+        state.readings,
+        gauge,
+        good_readings(batch),
+      )
   }
 
   claim identical(state, State { ..old state, readings: state.readings })
@@ -95,30 +103,31 @@ fn accept(
   // There are just two reasons to refuse a batch.
   claim if not (old state).is_logger_of(caller_id, gauge) {
     fails e and e.status == 403 and identical(e, not_your_gauge()) and identical(state, old state)
-  } else if overfills((old state).readings, gauge, batch, quota) {
+  } else if overfills((old state).readings, gauge, good_readings(batch), quota) {
     fails e and e.status == 409
   } else {
     succeeds
   }
 
   // No gauge grows past its quota, and however full it is, a resend is acknowledged.
-  claim if succeeds and not result.stored.is_empty() {
+  claim if succeeds and not result.merged.value.stored.is_empty() {
     series.series_size(state.readings, gauge) <= quota
   }
 
-  claim if (old state).is_logger_of(caller_id, gauge)
-      and every sent in batch { (old state).readings.row((gauge, sent.seq)) is not none } {
+  claim if (old state).is_logger_of(caller_id, gauge) and every sent in good_readings(batch) {
+    (old state).readings.row((gauge, sent.seq)) is not none
+  } {
     succeeds
   }
 
   if not state.is_logger_of(caller_id, gauge) { fail not_your_gauge() }
 
-  acknowledgment = series.merge(edit state.readings, gauge, batch)
-  if not acknowledgment.stored.is_empty() and state.readings.count_under(gauge) > quota {
+  merged = series.merge(edit state.readings, gauge, good_readings(batch))
+  if not merged.stored.is_empty() and state.readings.count_under(gauge) > quota {
     fail error.conflict("a gauge may have at most {quota} readings", code: "gauge_full")
   }
 
-  acknowledgment
+  Acknowledgment { merged: Flat(merged), rejected: entries.rejections(batch) }
 }
 
 spec fn overfills(readings: series.Readings, gauge: Str, batch: [Sent], quota: Int) -> Bool {

@@ -8,7 +8,7 @@ import ./scenes {
 
 with scenarios
 
-const stored_one = `{"stored":[1],"duplicates":[],"conflicts":[]}`
+const stored_one = `{"stored":[1],"duplicates":[],"conflicts":[],"rejected":[]}`
 
 fn north_logger() -> TestClient {
   with_key("north", fit_gauge(signed_in("admin"), "pier-1", "north"))
@@ -18,14 +18,14 @@ test "a batch that's resent after a newer one and a power cut is recognized" {
   with_server(() => {
     north = north_logger()
     expect send_batch(north, "pier-1", [(1, "0.41"), (2, "0.42")]).body
-      == `{"stored":[1,2],"duplicates":[],"conflicts":[]}`
+      == `{"stored":[1,2],"duplicates":[],"conflicts":[],"rejected":[]}`
     expect send_batch(north, "pier-1", [(4, "0.44")]).body
-      == `{"stored":[4],"duplicates":[],"conflicts":[]}`
+      == `{"stored":[4],"duplicates":[],"conflicts":[],"rejected":[]}`
 
     power_loss()
     start([])
     expect send_batch(north, "pier-1", [(1, "0.410"), (2, "0.5"), (3, "0.43"), (4, "0.44")]).body
-      == `{"stored":[3],"duplicates":[1,4],"conflicts":[2]}`
+      == `{"stored":[3],"duplicates":[1,4],"conflicts":[2],"rejected":[]}`
   })
 }
 
@@ -44,7 +44,8 @@ test "a resent time is compared as an instant, however it's written" {
       "2027-03-01T08:00:00-00:00",
       "2027-03-01T08:00:00.000000000Z",
     ] {
-      expect resend_taken_at(north, same_instant) == `{"stored":[],"duplicates":[1],"conflicts":[]}`
+      expect resend_taken_at(north, same_instant)
+        == `{"stored":[],"duplicates":[1],"conflicts":[],"rejected":[]}`
     }
 
     for other_instant in [
@@ -53,7 +54,7 @@ test "a resent time is compared as an instant, however it's written" {
       "9999-12-31T23:59:59Z",
     ] {
       expect resend_taken_at(north, other_instant)
-        == `{"stored":[],"duplicates":[],"conflicts":[1]}`
+        == `{"stored":[],"duplicates":[],"conflicts":[1],"rejected":[]}`
     }
   })
 }
@@ -69,7 +70,8 @@ test "a time that can't be kept as it's written is stored as the instant that NO
     expect resend_taken_at(north, sent) == stored_one
     expect signed_in("admin").get("/gauges/pier-1/readings.csv").body.contains("1,{kept},0.41")
     for same in [sent, kept] {
-      expect resend_taken_at(north, same) == `{"stored":[],"duplicates":[1],"conflicts":[]}`
+      expect resend_taken_at(north, same)
+        == `{"stored":[],"duplicates":[1],"conflicts":[],"rejected":[]}`
     }
   })
 }
@@ -89,10 +91,11 @@ test "a batch with no new numbers writes nothing, even under an idempotency key"
     expect writes > writes_at_first
 
     expect send_batch(north, "pier-1", [(1, "0.41")]).body
-      == `{"stored":[],"duplicates":[1],"conflicts":[]}`
+      == `{"stored":[],"duplicates":[1],"conflicts":[],"rejected":[]}`
     expect send_batch(north, "pier-1", [(1, "9")]).body
-      == `{"stored":[],"duplicates":[],"conflicts":[1]}`
-    expect send_batch(north, "pier-1", []).body == `{"stored":[],"duplicates":[],"conflicts":[]}`
+      == `{"stored":[],"duplicates":[],"conflicts":[1],"rejected":[]}`
+    expect send_batch(north, "pier-1", []).body
+      == `{"stored":[],"duplicates":[],"conflicts":[],"rejected":[]}`
     expect count_writes_containing("pier-1") == writes
   })
 }
@@ -133,28 +136,35 @@ test "the right to upload follows the gauge's logger, and that logger's current 
     _ = admin.put("/gauges/pier-1", `{"bridge":"Mill Lane","logger":"south"}`)
     expect send_batch(north, "pier-1", [(2, "9")]).status() == 403
     expect send_batch(south, "pier-1", [(1, "0.41"), (2, "0.42")]).body
-      == `{"stored":[2],"duplicates":[1],"conflicts":[]}`
+      == `{"stored":[2],"duplicates":[1],"conflicts":[],"rejected":[]}`
 
     _ = admin.delete("/loggers/south/key")
     expect send_batch(south, "pier-1", [(3, "9")]).status() == 401
   })
 }
 
-test "a batch with one bad reading is refused whole, and nothing is rounded" {
+test "a body that isn't JSON, repeats a name or isn't just a list of readings is refused whole" {
   with_server(() => {
     north = north_logger()
-    for bad in [(-1, "1"), (1 << 53, "1"), (2, "0.1234567"), (2, "1e30"), (2, "null"), (2, "NaN")] {
-      expect send_batch(north, "pier-1", [(1, "0.41"), bad]).status() == 400
+    good = batch_of([(1, "0.41")])
+    for body in [
+      batch_of([(1, "0.41"), (2, "NaN")]),
+      batch_of([(1, "0.41"), (2, `0.42,"seq":2`)]),
+      batch_of([(1, "0.41"), (2, `0.42,"s\u0065q":3`)]),
+      batch_of([(1, "0.41"), (2, `null,"celsius":4,"celsius":4`)]),
+      batch_of([(1, "0.41"), (2, `{"mm":1,"mm":1}`)]),
+      good.replace(`"readings"`, `"readings":[],"readings"`),
+      good.replace(`"readings"`, `"celsius":4,"readings"`),
+      "[{good}]",
+      `{"readings":null}`,
+      `{"readings":{}}`,
+      `{}`,
+    ] {
+      expect north.post("/gauges/pier-1/readings", body).status() == 400
     }
 
-    no_such_day = batch_of([(1, "0.41")]).replace("03-01", "02-30")
-    expect north.post("/gauges/pier-1/readings", no_such_day).status() == 400
-    no_offset = batch_of([(1, "0.41")]).replace("00Z", "00")
-    expect north.post("/gauges/pier-1/readings", no_offset).status() == 400
-
-    // To skip a field would be to acknowledge something that wasn't kept.
-    unknown_field = batch_of([(1, "0.41")]).replace(`"seq"`, `"celsius":4,"seq"`)
-    expect north.post("/gauges/pier-1/readings", unknown_field).status() == 400
+    unknown = north.post("/gauges/pier-1/readings", `{"readings":[],"celsius":4}`)
+    expect unknown.text_at("error") == "unknown_name" and unknown.text_at("field") == "celsius"
     expect send_batch(north, "pier-1", [(1, "0.41")]).body == stored_one
   })
 }
@@ -166,10 +176,12 @@ test "a full gauge refuses new numbers, but still acknowledges a resend" {
   }
 
   current.logger_keys.put("north", "n")
-  three = json.decode<Batch>(batch_of([(1, "0.41"), (2, "0.42"), (3, "0.43")])).readings
-  expect accept(edit current, "key:n", "pier-10", three[..2], quota: 2).stored == [1, 2]
-  expect accept(edit current, "key:n", "pier-1", three[..2], quota: 2).stored == [1, 2]
-  expect accept(edit current, "key:n", "pier-1", three[..2], quota: 1).duplicates == [1, 2]
+  three = entries.read_batch(batch_of([(1, "0.41"), (2, "0.42"), (3, "0.43")]))
+  expect accept(edit current, "key:n", "pier-10", three[..2], quota: 2).merged.value.stored
+    == [1, 2]
+  expect accept(edit current, "key:n", "pier-1", three[..2], quota: 2).merged.value.stored == [1, 2]
+  expect accept(edit current, "key:n", "pier-1", three[..2], quota: 1).merged.value.duplicates
+    == [1, 2]
   expect accept(edit current, "key:n", "pier-1", three, quota: 2) fails error.Error {
     status: 409,
     ..,
@@ -194,7 +206,7 @@ test "a batch that would overfill a gauge leaves nothing behind, in memory or on
     // The next change mustn't take the refused readings to the disk with it. Resent numbers need no
     // room, so it fills the gauge exactly.
     expect send_batch(north, "pier-1", [(4, "0.44"), (4, "0.44"), (1, "9")]).body
-      == `{"stored":[4],"duplicates":[4],"conflicts":[1]}`
+      == `{"stored":[4],"duplicates":[4],"conflicts":[1],"rejected":[]}`
     power_loss()
     start([])
     expect send_batch(north, "pier-1", [(3, "9")]).text_at("error") == "gauge_full"

@@ -5,7 +5,7 @@ import server/fakes
 import server/scenarios {
   close, kill, power_loss, send_sigterm, set_disk_fault, start, wait, write,
 }
-import ./series { Acknowledgment }
+import ./series { Merged }
 import ./scenes {
   Stop, batch_of, fit_gauge, send_batch, series_seen_by, signed_in, with_key, with_server,
 }
@@ -13,8 +13,8 @@ import ./scenes {
 with scenarios
 
 const two_readings: [(Int, Str)] = [(1, "0.41"), (2, "0.42")]
-const both_stored = `{"stored":[1,2],"duplicates":[],"conflicts":[]}`
-const both_duplicates = `{"stored":[],"duplicates":[1,2],"conflicts":[]}`
+const both_stored = `{"stored":[1,2],"duplicates":[],"conflicts":[],"rejected":[]}`
+const both_duplicates = `{"stored":[],"duplicates":[1,2],"conflicts":[],"rejected":[]}`
 
 // How a request says where its body ends.
 type Framing = content_length | chunked | chunked_with_trailer
@@ -158,15 +158,15 @@ const racing_batches: [[(Int, Str)]] = [
   [(1, "0.41"), (2, "0.42")],
 ]
 
-fn race(key: Str) -> List<Acknowledgment?> {
+fn race(key: Str) -> List<Merged?> {
   tasks.map_index(racing_batches.size, i => {
     reply = try send_and_half_close(request_text(key, batch_of(racing_batches[i])))
-    json.decode<Acknowledgment>(reply) catch e { panic("a 200 has an acknowledgment: {e}") }
+    json.decode<Merged>(reply) catch e { panic("a 200 has an acknowledgment: {e}") }
   })
 }
 
 // Checks each acknowledgment against the series that an engineer sees.
-fn expect_truthful(acknowledgments: [Acknowledgment?], rows: [(Int, Text)]) {
+fn expect_truthful(acknowledgments: [Merged?], rows: [(Int, Text)]) {
   for i, batch in racing_batches {
     acknowledgment = acknowledgments[i] else continue
     expect (acknowledgment.stored + acknowledgment.duplicates + acknowledgment.conflicts).sorted()
@@ -178,7 +178,7 @@ fn expect_truthful(acknowledgments: [Acknowledgment?], rows: [(Int, Text)]) {
   }
 }
 
-fn all_stored(acknowledgments: [Acknowledgment?]) -> List<Int> {
+fn all_stored(acknowledgments: [Merged?]) -> List<Int> {
   acknowledgments.flat_map(it => it?.stored else []).sorted()
 }
 

@@ -45,7 +45,7 @@ def in_chunks(body):
     return "".join(f"{len(chunk):x}\r\n{chunk}\r\n" for chunk in chunks)
 
 
-def upload(gauge, key, numbers, body_size=0, chunked=False, bytes_lost=0):
+def upload(gauge, key, numbers, body_size=0, chunked=False, bytes_lost=0, width_of=width_of):
     """Sends a batch and half-closes. Returns the status and the body, or None if no reply came."""
     time_field = '"taken_at":"2027-03-01T08:00:00Z"'
     readings = ",".join(f'{{"seq":{n},{time_field},"width_mm":{width_of(n)}}}' for n in numbers)
@@ -91,9 +91,23 @@ def check_largest_batch(token, chunked):
 
     assert upload(gauge, key, numbers, LARGEST_BODY, chunked) == (
         200,
-        {"stored": numbers, "duplicates": [], "conflicts": []},
+        {"stored": numbers, "duplicates": [], "conflicts": [], "rejected": []},
     )
     assert numbers_in_sheet(gauge, token) == numbers
+
+
+def check_largest_bad_batch(token):
+    def faulty_width(seq):
+        return "null" if seq % 2 else f"{seq}.4" + "9" * 270
+
+    key = fit_gauge("faulty", token)
+    numbers = list(range(LARGEST_BATCH))
+    rejected = [{"index": n, "field": "width_mm"} for n in numbers[1::2]]
+    assert upload("faulty", key, numbers, LARGEST_BODY, width_of=faulty_width) == (
+        200,
+        {"stored": numbers[::2], "duplicates": [], "conflicts": [], "rejected": rejected},
+    )
+    assert numbers_in_sheet("faulty", token) == numbers[::2]
 
 
 def check_stop_during_uploads(token, stop):
@@ -119,7 +133,7 @@ def check_stop_during_uploads(token, stop):
         stored, duplicates = ([], batch) if was_kept else (batch, [])
         assert upload(gauge, key, batch) == (
             200,
-            {"stored": stored, "duplicates": duplicates, "conflicts": []},
+            {"stored": stored, "duplicates": duplicates, "conflicts": [], "rejected": []},
         )
     assert numbers_in_sheet(gauge, token) == list(range(len(batches) * LARGEST_BATCH))
 
@@ -170,6 +184,7 @@ if __name__ == "__main__":
         admin_token = log_in()
         check_largest_batch(admin_token, chunked=False)
         check_largest_batch(admin_token, chunked=True)
+        check_largest_bad_batch(admin_token)
         check_stop_during_uploads(admin_token, signal.SIGKILL)
         check_stop_during_uploads(admin_token, signal.SIGTERM)
         check_stops_during_downloads(admin_token)
