@@ -64,13 +64,17 @@ NOTES.md has the other limits, and the questions that the spec leaves open.
 
 **Proved,** taking the store library's word for how its tables behave and who a change is made for:
 
-- An accepted upload gives the gauge in its path the union of its numbers and the whole batch's. A
-  new number gets the first value that was sent for it, and other gauges are left alone.
+- An accepted upload gives the gauge in its path the union of its numbers and those of all the batch's
+  good readings. A new number gets the first good value that was sent for it, and other gauges are
+  left alone.
 - A batch with no new numbers changes no readings.
 - The acknowledgment has as `stored` exactly the numbers that the series gained, once each, and as
   `conflicts` exactly those sent with a value that the series doesn't have. A number in `duplicates`
-  was sent with the value that the series has. Every number of the batch is listed, and there are as
-  many entries as readings. An idempotency key never gets an earlier acknowledgment replayed.
+  was sent with the value that the series has. Every good reading's number is listed. An idempotency
+  key never gets an earlier acknowledgment replayed.
+- `rejected` has exactly the entries that were found to be bad, once each and in order, and the four
+  lists together are as long as the batch. Those entries store nothing, use no quota, and make no
+  number a duplicate or a conflict. Telling a bad entry from a good one is only tested.
 - Once a batch has been read and its key recognized, the service's own code refuses it for just two
   reasons: the caller isn't that gauge's logger, or its new numbers would take the gauge past its
   quota. So a full gauge still acknowledges a resend. The store may refuse too, as on a full disk.
@@ -93,8 +97,9 @@ The three rules that begin "No route" are also **checked on every change,** as t
   refused with `gauge_full` leaves nothing behind.
 - A logger that half-closes gets its acknowledgment, even from a busy server, and an upload that's cut
   off stores nothing. Both hold with a content-length and with chunks.
-- Reading a batch's JSON, where one instant may be written in any UTC offset, and writing the
-  acknowledgment as JSON, with its lists in the batch's order.
+- Reading a batch's JSON, where one instant may be written in any UTC offset. That includes rounding
+  widths, naming a bad entry's field, and refusing only a body that's wrong as a whole.
+- Writing the acknowledgment as JSON, with its lists of numbers in the batch's order.
 - Recognizing a key or an admin, and recording the right key and logger. A key that's revoked or
   replaced, or a gauge that's handed over, stays so after a power cut, and stops an upload that's
   still arriving.
@@ -107,4 +112,5 @@ The three rules that begin "No route" are also **checked on every change,** as t
   downloads it.
 
 src/model.tests also compares the whole server with a plain list, over generated uploads, changes of
-keys and loggers, and restarts.
+keys and loggers, and restarts. src/bad_readings.tests compares generated batches with the same ones
+sent without their bad readings.

@@ -84,14 +84,37 @@ pub data Rejection { index: Int, field: Text? }
 pub Rejection is Json { writes_null = true }
 
 pub fn good_readings(batch: [Entry]) -> List<Sent> {
+  // `accept` and its claims both call this, so they wouldn't notice a mistake in it.
+  claim result.map(sent => Entry.good(sent)) == batch.filter(entry => entry is :good(_))
+  claim result.size == batch.count(entry => entry is :good(_))
+
   batch.filter_map(entry => if entry is :good(sent) { sent } else { none })
 }
 
 pub fn rejections(batch: [Entry]) -> List<Rejection> {
+  claim lists_bad_entries(result, batch)
+  claim result.size == batch.size - batch.count(entry => entry is :good(_))
+
   var rejected = List<Rejection>()
   for index, entry in batch {
     if entry is :bad(field) { rejected.push(Rejection { index, field }) }
   }
 
   rejected
+}
+
+// Whether `rejected` has just the bad entries, once each and in the batch's order.
+pub spec fn lists_bad_entries(rejected: [Rejection], batch: [Entry]) -> Bool {
+  are_all_bad = every it in rejected {
+    0 <= it.index < batch.size and batch[it.index] is :bad(field) and it.field == field
+  }
+
+  misses_none = every index in 0..batch.size {
+    if batch[index] is :bad(_) {
+      any it in rejected { it.index == index }
+    }
+  }
+
+  are_in_order = every i in 1..rejected.size { rejected[i - 1].index < rejected[i].index }
+  are_all_bad and misses_none and are_in_order
 }

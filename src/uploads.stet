@@ -29,7 +29,9 @@ fn upload(caller: SignedIn<Text>, request: Request, gauge: Str, body: http.Body)
   // `accept` gets the gauge in the path, all of the batch, and the server's own quota.
   claim before accept(_, _, given_gauge, given_batch, given_quota) {
     given_gauge == gauge
-      and (last entries.read_batch(body.bytes) returned all_read and given_batch == all_read)
+      and (any entries.read_batch(bytes) returned sent {
+        bytes == body.bytes and given_batch == sent
+      })
       and any settings.Given<Quota>.get returned set { given_quota == set.readings_per_gauge }
   }
 
@@ -96,6 +98,13 @@ fn accept(
         gauge,
         good_readings(batch),
       )
+  }
+
+  // It lists the bad ones too, and so reports each entry once.
+  claim if succeeds {
+    Merged { stored, duplicates, conflicts } = result.merged.value
+    entries.lists_bad_entries(result.rejected, batch)
+      and stored.size + duplicates.size + conflicts.size + result.rejected.size == batch.size
   }
 
   claim identical(state, State { ..old state, readings: state.readings })
