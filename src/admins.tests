@@ -1,7 +1,13 @@
 // Taking the service back from an admin, by starting it with a later one.
+import settings
+import server/members
+import server/saved_state
+import server/saved_state_disk
 import server/scenarios { TestClient, as_user, kill, start }
+import ./main
+import ./state { database }
 import ./scenes {
-  enroll, fit_gauge, send_batch, series_seen_by, signed_in, try_log_in, with_key, with_server,
+  Stop, enroll, fit_gauge, send_batch, series_seen_by, signed_in, try_log_in, with_key, with_server,
 }
 
 with scenarios
@@ -57,4 +63,127 @@ test "a later admin shuts out a thief who has changed an admin's password" {
     expect second.delete("/admins/{id_of("third")}").status() == 403
     expect signed_in("third").delete("/admins/{second_id}").status() == 204
   })
+}
+
+// Starts the server. If UNRANKED is yes, it first adds its admin as older releases did.
+fn main_with_old_data() -> u8 {
+  add_unranked_admin() catch e { panic("the old data couldn't be written: {e}") }
+  main.main()
+}
+
+fn add_unranked_admin() {
+  if settings.text("UNRANKED") != "yes" { return }
+  with saved_state.Store = saved_state_disk.open(database) {
+    members.add_admin_from_env("ADMIN_NAME", "ADMIN_PASSWORD", database, role: 1)
+  }
+}
+
+// Histories add these in any order, so a name doesn't tell who came later.
+type Person = admin | ann | bo | cy
+type Route = admins | engineers
+
+type Step =
+  | start_as(Person, Stop)
+  | add_engineer(Person)
+  | remove(Route, caller: Person, target: Person)
+
+type Steps = List<Step> where it.size <= 12
+
+// `added` is the step that added an admin, or -1 in old data. It's none for an engineer.
+data Account { person: Person, added: Int?, id: Text, client: TestClient, is_removed: Bool = false }
+
+fn account_of(person: Person, added: Int?) -> Account {
+  login = try_log_in(person.name, "{person.name} password")
+  Account { person, added, id: login.text_at("id"), client: as_user(person.name).with_login(login) }
+}
+
+fn expected_status(route: Route, caller: Account, target: Account) -> Int {
+  if caller.is_removed { return 401 }
+  caller_added = caller.added else return 403
+  if target.is_removed { return 404 }
+  match (route, target.added) {
+    (:admins, some(added)) => if added < caller_added { 204 } else { 403 }
+    (:admins, none) => 404
+    (:engineers, some(_)) => 403
+    (:engineers, none) => 204
+  }
+}
+
+fn check_history(has_two_old_admins: Bool, steps: [Step]) {
+  scenarios.run(main_with_old_data, settings: scenes.admin_settings + ["UNRANKED=yes"], () => {
+    // This has every account that there has ever been, oldest first.
+    var accounts: List<Account> = [account_of(:admin, -1)]
+    if has_two_old_admins {
+      start_with_admin("bo")
+      accounts.push(account_of(:bo, -1))
+    }
+
+    start(["UNRANKED=no"])
+    for now, step in steps {
+      newest = accounts.last_where(it => it.added is not none) else panic("there was a first admin")
+      match step {
+        :start_as(person, stop) => {
+          stop.run()
+          start_with_admin(person.name)
+
+          // A name is used for one admin only, and an engineer is never made one.
+          if not accounts.any(
+            it => it.person == person and (it.added is not none or not it.is_removed)
+          ) {
+            accounts.push(account_of(person, now))
+          }
+        }
+        :add_engineer(person) => {
+          is_taken = accounts.any(it => it.person == person and not it.is_removed)
+          expect enroll(newest.client, person.name).status() == if is_taken { 409 } else { 201 }
+          if not is_taken { accounts.push(account_of(person, none)) }
+        }
+        :remove(route, by, whom) => {
+          caller = accounts.last_where(it => it.person == by) else newest
+          at = accounts.find_last_where(it => it.person == whom) else 0
+          status = caller.client.delete("/{route.name}/{accounts[at].id}").status()
+          expect status == expected_status(route, caller, accounts[at])
+          if status == 204 { accounts[at].is_removed = true }
+        }
+      }
+
+      // Whatever happens, the newest admin stays in, and whoever was removed stays out.
+      admins = accounts.filter(it => it.added is not none and not it.is_removed)
+      expect admins_seen_by(newest.client) == admins.map(it => "{it.person.name}").sorted()
+      for account in accounts {
+        expect account.client.get("/gauges").status() == if account.is_removed { 401 } else { 200 }
+      }
+    }
+  })
+}
+
+test "in any history, an admin can be removed by a later admin and by nobody else" (
+  has_two_old_admins: Bool,
+  steps: Steps,
+) {
+  set_time_limit(120s)
+  check_history(has_two_old_admins, steps)
+}
+
+test "admins in old data can't remove each other, and each later one can remove those before" {
+  check_history(has_two_old_admins: true, [
+    :remove(:admins, :bo, :admin),
+    :remove(:admins, :admin, :bo),
+    :add_engineer(:ann),
+    :start_as(:ann, :sigterm),
+    :remove(:engineers, :bo, :ann),
+    :start_as(:cy, :kill),
+    :remove(:engineers, :cy, :bo),
+    :remove(:admins, :cy, :bo),
+    :start_as(:bo, :power_loss),
+    :start_as(:ann, :kill),
+    :start_as(:cy, :kill),
+    :remove(:admins, :cy, :ann),
+    :remove(:admins, :ann, :cy),
+    :remove(:admins, :ann, :admin),
+    :add_engineer(:admin),
+    :start_as(:admin, :kill),
+    :remove(:admins, :admin, :ann),
+    :remove(:admins, :ann, :ann),
+  ])
 }
