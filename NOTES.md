@@ -15,9 +15,9 @@
 - **Is 10 million readings enough for a gauge?** The spec has no limit. Ours lasts 19 years at a
   reading a minute, but 116 days at one a second, and a faulty logger can reach it in a minute. A full
   gauge has to be registered again under a new name. We could let an admin raise its limit.
-- **How is an admin shut out?** They can't be, even by another admin, so someone who steals an admin's
-  password and changes it stays in. We could let the operator start the server with a higher-ranking
-  admin, who may remove the others.
+- **What about readings that a thief uploaded?** With an admin's account they can issue themselves a
+  logger's key. Their readings stay after they're removed, since rule 5 holds, and the real ones with
+  those numbers become conflicts. Such a gauge has to be registered again under a new name.
 - **Who may see which bridge?** The spec doesn't say, so every engineer may download every gauge.
 
 ## Rules that must always hold
@@ -41,6 +41,7 @@
     I had sent the batch without it.
 11. Every reading of an acknowledged batch is reported exactly once, as stored, duplicate, conflict or
     rejected, and a rejected one stores nothing.
+12. Only an admin who was added later can remove an admin, so the newest can't be shut out by removal.
 
 ## Other rules that a user would notice
 
@@ -70,7 +71,12 @@
 - A logger's key can only upload. Issuing one needs the admin's password, unless they logged in during
   the last ten minutes.
 - A gauge that's handed to another logger keeps its series, and the old logger is refused from then on.
-- Nobody can sign up or reset a password. An admin removes the engineer and adds them again. To get
-  another admin, start the server with a new `ADMIN_NAME`. An admin can't be removed.
+- Nobody can sign up or reset a password. An admin removes the engineer and adds them again.
+- Admins come only from `ADMIN_NAME`, and each name is tried only once. So it doesn't bring back a
+  removed admin, and if an engineer had the name then, it gives no admin even after they've gone.
+- Admins from before `DELETE /admins/:id` existed can't remove each other, but any later one can
+  remove them. That route is 403 for the caller or a later admin, and 404 for anyone who isn't an
+  admin. `DELETE /engineers/:id` is 403 for any admin.
+- `GET /admins` sorts names by their bytes, so capitals come first.
 - An upload updates its key's `key_last_used_at`, even if it has no new numbers.
 - Of a batch that arrives during a download, the sheet may have all, some or none.

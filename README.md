@@ -54,11 +54,28 @@ the batch. A replacement logger has to count on from its gauge's last number.
 | `GET /loggers` | admin | The loggers that have keys |
 | `POST /engineers` | admin | Adds `{name, password}` |
 | `GET /engineers`, `DELETE /engineers/:id` | admin | Lists engineers, or removes one |
+| `GET /admins` | admin | Lists the admins, by name |
+| `DELETE /admins/:id` | admin | Removes an admin who was added before the caller |
 | `POST /login`, `POST /logout` | engineer, admin | Begins a session with `{name, password}`, or ends it |
 | `PUT /password` | engineer, admin | Takes `{password, new_password}`, and returns a new token |
 | `GET /healthz` | anyone | Whether it's serving |
 
 NOTES.md has the other limits, and the questions that the spec leaves open.
+
+## Taking back a stolen admin's account
+
+1. Restart the server with a new `ADMIN_PASSWORD`, and an `ADMIN_NAME` that no admin or engineer has
+   had. Log in with them. If the name was taken, the log has a warning, and you need another.
+2. Find the stolen account in `GET /admins`, and send `DELETE /admins/:id`. That ends its sessions and
+   downloads, and restarting with its name doesn't bring it back.
+3. Gauges, engineers and loggers' keys stay as they are, whoever made them. So check each:
+   - `GET /engineers`: remove any that you can't vouch for. A thief can replace an engineer under the
+     same name, so have each one confirm that their own password still works.
+   - `GET /loggers`: a key whose `key_issued_at` is after the theft may be the thief's. Replace it, or
+     revoke it if the logger isn't yours. A logger that isn't listed needs a new key.
+   - `GET /gauges`: put right each `logger` and `bridge` with `PUT /gauges/:gauge`.
+4. Have an inspector look at the sheets of the gauges that the thief could upload to. Readings and
+   gauges can't be removed, so register a gauge again under a new name if its series is spoiled.
 
 ## What's proved, and what's tested
 
@@ -84,6 +101,8 @@ NOTES.md has the other limits, and the questions that the spec leaves open.
 - No route adds a reading unless its caller has the key that's on record for that gauge's logger.
 - No route changes a gauge, or which key is on record for a logger, unless its caller has the admin's
   role. package.stet keeps routes from giving anyone a role.
+- The role that's worked out for a new admin is higher than that of every account it's compared with.
+  Comparing it with all of them, and refusing a removal without a higher role, are only tested.
 - Each page that's read for a sheet has only that gauge's stored readings in the range asked for, in
   rising order. It leaves one out only if the page is full and that reading comes later.
 - A page is sent only if, after it was read, the server found that its caller was still signed in.
@@ -106,6 +125,9 @@ The three rules that begin "No route" are also **checked on every change,** as t
 - Asking for the right pages, joining them into a sheet and writing its cells, even while batches
   arrive. A download that a stop cuts off ends in an error that its client can see. A proxy in front
   has to pass that on.
+- Only a later admin can remove an admin, also in older data and when removals race. Whoever is removed
+  stays out after a restart or a power cut. src/admins.tests compares generated histories with a plain
+  list.
 - Noticing that a session has ended, which stops its downloads and nobody else's.
 - Who may use each route, and that no other reply tells a logger or a stranger about another gauge.
 - The limits. The tests reach a small quota, and slow/full_gauge.py fills a gauge to the real one and

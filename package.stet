@@ -10,3 +10,5 @@ limits src/main.stet
   // server's settings, and no change may act for someone else or be left out of the proofs.
   only src/main may use members.add_admin_from_env, members.add_admin_from_env_with
   nobody may use members.set_role, saved_state.Tx.act_for, saved_state.Tx.skip_proof
+  // An account is removed or disabled only by `members.as_staff`, which needs a higher role.
+  nobody may use members.allowed_by_app, members.as_self, members.delete_account

@@ -27,7 +27,7 @@ test "an engineer who is removed loses access" {
   })
 }
 
-test "an admin can't be removed" {
+test "an admin can't be removed as an engineer" {
   with_server(() => {
     id = try_log_in("admin", "admin password").text_at("id")
     expect signed_in("admin").delete("/engineers/{id}").status() == 403

@@ -1,22 +1,18 @@
 // Taking the service back from an admin, by starting it with a later one.
 import settings
+import tasks
 import server/members
 import server/saved_state
 import server/saved_state_disk
-import server/scenarios { TestClient, as_user, kill, start }
+import server/scenarios { TestClient, as_user, kill, set_disk_fault, start, wait }
 import ./main
 import ./state { database }
 import ./scenes {
-  Stop, enroll, fit_gauge, send_batch, series_seen_by, signed_in, try_log_in, with_key, with_server,
+  Stop, id_of, start_with_admin, enroll, fit_gauge, send_batch, series_seen_by, signed_in,
+  try_log_in, with_key, with_server,
 }
 
 with scenarios
-
-fn start_with_admin(name: Str) {
-  start(["ADMIN_NAME={name}", "ADMIN_PASSWORD={name} password"])
-}
-
-fn id_of(name: Str) -> Text { try_log_in(name, "{name} password").text_at("id") }
 
 fn admins_seen_by(admin: TestClient) -> List<Text> {
   reply = admin.get("/admins")
@@ -65,6 +61,64 @@ test "a later admin shuts out a thief who has changed an admin's password" {
   })
 }
 
+test "a later admin logs in with the same role as the first, and can do the same work" {
+  with_server(() => {
+    start_with_admin("second")
+    for name in ["admin", "second"] {
+      expect try_log_in(name, "{name} password").int_at("role") == 1
+    }
+
+    second = signed_in("second")
+    north = with_key("north", fit_gauge(second, "pier-1", "north"))
+    expect send_batch(north, "pier-1", [(1, "0.41")]).status() == 200
+    expect second.get("/engineers").json_at("engineers") == "[]"
+    expect second.delete("/engineers/{enroll(second, "eve").text_at("id")}").status() == 204
+
+    change = `{"password":"second password","new_password":"only I know it"}`
+    expect second.put("/password", change).int_at("role") == 1
+  })
+}
+
+test "what an admin sends while their removal is being saved has no effect" {
+  with_server(() => {
+    (thief, thief_id) = (signed_in("admin"), id_of("admin"))
+    north = with_key("north", fit_gauge(thief, "pier-1", "north"))
+    start_with_admin("second")
+    second = signed_in("second")
+    set_disk_fault(:slow(2s))
+    (removal, attempts) = tasks.all(
+      () => second.delete("/admins/{thief_id}"),
+      () => {
+        wait(1s)
+        tasks.map_index(4, i => match i {
+          0 => thief.delete("/loggers/north/key")
+          1 => thief.post("/loggers/north/key", `{"password":"admin password"}`)
+          2 => thief.put("/gauges/pier-1", `{"bridge":"Mill Lane","logger":"south"}`)
+          else => enroll(thief, "mallory")
+        })
+      },
+    )
+
+    expect removal.status() == 204 and attempts.map(it => it.status()) == [401, 401, 401, 401]
+    expect send_batch(north, "pier-1", [(1, "0.41")]).status() == 200
+    expect second.get("/engineers").json_at("engineers") == "[]"
+  })
+}
+
+test "when three admins all try to remove each other at once, the newest is left" {
+  with_server(() => {
+    names = ["admin", "second", "third"]
+    for name in names { start_with_admin(name) }
+    (admins, ids) = (names.map(name => signed_in(name)), names.map(name => id_of(name)))
+    statuses = simulate(only: [], () => {
+      tasks.map_index(9, i => admins[i / 3].delete("/admins/{ids[i % 3]}").status())
+    })
+
+    expect statuses.count(status => status == 204) == 2
+    expect admins_seen_by(admins[2]) == ["third"]
+  })
+}
+
 // Starts the server. If UNRANKED is yes, it first adds its admin as older releases did.
 fn main_with_old_data() -> u8 {
   add_unranked_admin() catch e { panic("the old data couldn't be written: {e}") }
@@ -97,6 +151,10 @@ fn account_of(person: Person, added: Int?) -> Account {
   Account { person, added, id: login.text_at("id"), client: as_user(person.name).with_login(login) }
 }
 
+fn is_taken(accounts: [Account], person: Person) -> Bool {
+  accounts.any(it => it.person == person and not it.is_removed)
+}
+
 fn expected_status(route: Route, caller: Account, target: Account) -> Int {
   if caller.is_removed { return 401 }
   caller_added = caller.added else return 403
@@ -118,6 +176,7 @@ fn check_history(has_two_old_admins: Bool, steps: [Step]) {
       accounts.push(account_of(:bo, -1))
     }
 
+    var tried = accounts.map(it => it.person)
     start(["UNRANKED=no"])
     for now, step in steps {
       newest = accounts.last_where(it => it.added is not none) else panic("there was a first admin")
@@ -126,17 +185,17 @@ fn check_history(has_two_old_admins: Bool, steps: [Step]) {
           stop.run()
           start_with_admin(person.name)
 
-          // A name is used for one admin only, and an engineer is never made one.
-          if not accounts.any(
-            it => it.person == person and (it.added is not none or not it.is_removed)
-          ) {
+          // Each ADMIN_NAME is tried only once, and an engineer is never made an admin.
+          if not tried.has(person) and not is_taken(accounts, person) {
             accounts.push(account_of(person, now))
           }
+
+          tried.push(person)
         }
         :add_engineer(person) => {
-          is_taken = accounts.any(it => it.person == person and not it.is_removed)
-          expect enroll(newest.client, person.name).status() == if is_taken { 409 } else { 201 }
-          if not is_taken { accounts.push(account_of(person, none)) }
+          is_free = not is_taken(accounts, person)
+          expect enroll(newest.client, person.name).status() == if is_free { 201 } else { 409 }
+          if is_free { accounts.push(account_of(person, none)) }
         }
         :remove(route, by, whom) => {
           caller = accounts.last_where(it => it.person == by) else newest
@@ -170,7 +229,6 @@ test "admins in old data can't remove each other, and each later one can remove 
     :remove(:admins, :bo, :admin),
     :remove(:admins, :admin, :bo),
     :add_engineer(:ann),
-    :start_as(:ann, :sigterm),
     :remove(:engineers, :bo, :ann),
     :start_as(:cy, :kill),
     :remove(:engineers, :cy, :bo),
@@ -185,5 +243,15 @@ test "admins in old data can't remove each other, and each later one can remove 
     :start_as(:admin, :kill),
     :remove(:admins, :admin, :ann),
     :remove(:admins, :ann, :ann),
+  ])
+}
+
+test "an ADMIN_NAME that an engineer has gives no admin, even once they're removed" {
+  check_history(has_two_old_admins: false, [
+    :add_engineer(:ann),
+    :start_as(:ann, :sigterm),
+    :remove(:admins, :ann, :admin),
+    :remove(:engineers, :admin, :ann),
+    :start_as(:ann, :sigterm),
   ])
 }

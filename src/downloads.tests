@@ -2,7 +2,8 @@ import net
 import tasks
 import server/scenarios { TestClient, anonymous, start, wait }
 import ./scenes {
-  Stop, enroll, fit_gauge, rows_of, send_batch, series_seen_by, signed_in, with_key, with_server,
+  Stop, enroll, fit_gauge, rows_of, send_batch, series_seen_by, signed_in, start_with_admin, id_of,
+  with_key, with_server,
 }
 
 with scenarios
@@ -199,6 +200,23 @@ test "a session that ends in mid-download gets no reading that's stored afterwar
         }
       }
 
+      expect send_batch(north, "pier-1", [(2 * stored.size, "7.77")]).status() == 200
+    })
+
+    has_later_reading = downloaded.sheet.contains("7.77")
+    expect not has_later_reading
+    expect not downloaded.is_whole
+  })
+}
+
+test "an admin who's removed in mid-download gets no reading that's stored afterward" {
+  with_server(() => {
+    north = with_key("north", fit_gauge(signed_in("admin"), "pier-1", "north"))
+    stored = store_long_series(north)
+    id = id_of("admin")
+    start_with_admin("second")
+    downloaded = download_around(signed_in("admin"), () => {
+      expect signed_in("second").delete("/admins/{id}").status() == 204
       expect send_batch(north, "pier-1", [(2 * stored.size, "7.77")]).status() == 200
     })
 

@@ -5,14 +5,24 @@ import server/request_search
 import server/scenarios { anonymous }
 import server/two_worlds
 import ./scenes {
-  enroll, fit_gauge, new_key, register_gauge, send_batch, signed_in, with_key, with_server,
+  enroll, fit_gauge, new_key, register_gauge, send_batch, signed_in, start_with_admin, id_of,
+  with_key, with_server,
 }
 
 with scenarios
 
+// Adds earlier admins for each set-up to remove, and then the admin who does so.
+fn with_admins(scene: fn()) {
+  with_server(() => {
+    for name in access_test.names { start_with_admin("{name}-retired") }
+    start_with_admin("newest")
+    scene()
+  })
+}
+
 // What the server keeps apart is loggers. The admin and the engineers may see every gauge.
 fn set_up_logger(name: Str) -> Customer {
-  admin = signed_in("admin")
+  admin = signed_in("newest")
   _ = enroll(admin, "{name}-engineer")
   password = "{name}-engineer password"
   change = json.object().put("password", password).put("new_password", password).finish()
@@ -20,10 +30,16 @@ fn set_up_logger(name: Str) -> Customer {
   engineer = scenarios.as_user("{name}-engineer").with_login(changed)
   logger = with_key(name, fit_gauge(admin, "{name}-gauge", name))
   expect send_batch(logger, "{name}-gauge", [(1, "0.41"), (2, "0.42")]).status() == 200
+
+  // A replay of this set-up can only follow an id that's in one of its replies.
+  retired_id = id_of("{name}-retired")
+  expect admin.get("/admins").contains(retired_id)
+  expect admin.delete("/admins/{retired_id}").status() == 204
   Customer {
     people: [logger],
     staff: [admin, engineer],
     staff_only: [
+      "/admins/*",
       "/engineers/*",
       "/loggers/*",
       "/gauges",
@@ -37,18 +53,19 @@ fn set_up_logger(name: Str) -> Customer {
       (engineer, "POST PUT DELETE /gauges/*"),
       (engineer, "/loggers/*"),
       (engineer, "/engineers/*"),
+      (engineer, "/admins/*"),
     ],
   }
 }
 
 test "each route keeps loggers apart" {
   set_time_limit(5m)
-  access_test.run(with_server, set_up_logger)
+  access_test.run(with_admins, set_up_logger)
 }
 
 // This sends generated requests, and fails if one breaks a rule, causes a panic or gets a 500.
 test "no sequence of requests breaks a rule" (seed: request_search.Seed) {
-  request_search.run(with_server, seed, set_up_logger)
+  request_search.run(with_admins, seed, set_up_logger)
 }
 
 test "a logger or a stranger can't tell whether another gauge is registered" {
@@ -58,7 +75,10 @@ test "a logger or a stranger can't tell whether another gauge is registered" {
     _ = new_key(admin, "north")
     outsiders = [south, anonymous()]
     _ = worlds.secretly(owner: admin, outsiders, () => register_gauge(admin, "pier-1", "north"))
-    for outsider in outsiders { _ = send_batch(outsider, "pier-1", [(1, "0.41")]) }
+    for outsider in outsiders {
+      _ = send_batch(outsider, "pier-1", [(1, "0.41")])
+      _ = outsider.delete("/admins/{id_of("admin")}")
+    }
   })
 }
 
@@ -74,6 +94,7 @@ test "a logger or a stranger can't tell what another gauge has read" {
     // An acknowledgment would tell a right guess from a wrong one.
     for outsider in outsiders {
       for gauge in ["pier-1", "pier-2"] { _ = send_batch(outsider, gauge, [(1, "0.41"), (1, "9")]) }
+      _ = outsider.delete("/admins/{id_of("admin")}")
     }
   })
 }

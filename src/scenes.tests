@@ -1,7 +1,9 @@
 // Steps that the scenes share. A scene runs the real server on a simulated network, disk and clock.
 import csv
 import json
-import server/scenarios { Reply, TestClient, anonymous, as_user, kill, power_loss, send_sigterm }
+import server/scenarios {
+  Reply, TestClient, anonymous, as_user, kill, power_loss, send_sigterm, start,
+}
 import ./main
 import ./uploads { Quota }
 
@@ -29,6 +31,11 @@ pub fn Stop.run(self) {
   }
 }
 
+// Restarts the server with another ADMIN_NAME.
+pub fn start_with_admin(name: Str) {
+  start(["ADMIN_NAME={name}", "ADMIN_PASSWORD={name} password"])
+}
+
 pub fn try_log_in(name: Str, password: Str) -> Reply {
   anonymous().post("/login", json.object().put("name", name).put("password", password).finish())
 }
@@ -36,6 +43,8 @@ pub fn try_log_in(name: Str, password: Str) -> Reply {
 pub fn signed_in(name: Str) -> TestClient {
   as_user(name).with_login(try_log_in(name, "{name} password"))
 }
+
+pub fn id_of(name: Str) -> Text { try_log_in(name, "{name} password").text_at("id") }
 
 pub fn register_gauge(admin: TestClient, name: Str, logger: Str) -> Reply {
   gauge = json.object().put("name", name).put("bridge", "Mill Lane").put("logger", logger)

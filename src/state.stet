@@ -28,7 +28,7 @@ pub State is store.Tables
 
 pub const database = saved_state.Database<State>.new()
 
-// An engineer's role is 0.
+// An engineer's role is 0. This is the first admin's, and each later admin gets a higher one.
 pub const admin_role = 1
 
 pub State is saved_state.Stored {
