@@ -2,28 +2,14 @@
 
 ## Open questions about the spec
 
-- **Does "the sequence numbers that were stored" mean by this upload, or by now?** We took it as by
-  this upload. So a resent batch is acknowledged with an empty `stored`, and its numbers are listed
-  under `duplicates` or `conflicts`. A logger may forget every reading of a batch that got a 200.
-- **What is a reading's "value"?** We took it as the width and the time it was taken. A resent
-  number that differs in either is a conflict. Times that differ only past the nanosecond are the
-  same value. We could refuse such times, but a logger that sends them could then store nothing.
-- **What if a replacement logger counts from 0 again?** Sequence numbers belong to the gauge, so its
-  readings would be conflicts, and wouldn't be kept. It has to count on from the last number, or the
-  gauge has to be registered again under a new name. Otherwise it gets a 200 and forgets them, and no
-  engineer is told. We could keep the values that lose, and show engineers each gauge's conflicts.
-- **Is 10 million readings enough for a gauge?** The spec has no limit. Ours lasts 19 years at a
-  reading a minute, but 116 days at one a second, and a faulty logger can reach it in a minute. A full
-  gauge has to be registered again under a new name. We could let an admin raise its limit.
 - **What about readings that a thief uploaded?** With an admin's account they can issue themselves a
   logger's key. Their readings stay after they're removed, since rule 5 holds, and the real ones with
   those numbers become conflicts. Such a gauge has to be registered again under a new name.
-- **Who may see which bridge?** The spec doesn't say, so every engineer may download every gauge.
 
 ## Rules that must always hold
 
 1. Once my batch is acknowledged, its readings survive any restart, crash or power cut.
-2. An acknowledgment lists exactly the numbers that were stored.
+2. An acknowledgment's `stored` lists exactly the numbers that were stored by that upload.
 3. A series has every number that was ever accepted for its gauge, once each and in order, however
    the batches were ordered or repeated.
 4. A batch with no new numbers changes nothing.
@@ -49,8 +35,10 @@
   is up to 200 bytes. A gauge can't be renamed.
 - A sequence number is 0 to 2^53 - 1, and a series may have gaps. It has no quotes or exponent, and
   may end in `.0` if it has at most 15 digits before that.
+- A reading's value is its width and its time, to the nanosecond. A resent number that differs in
+  either is a conflict.
 - A width is in millimeters, and may be negative, or in quotes if it has no exponent. It's rounded to
-  six decimal places from its digits as sent, halves away from zero, and that's its value, for
+  six decimal places from its digits as sent, halves away from zero, and the rounded width counts for
   duplicates and conflicts too. It's bad if it's then beyond about 9.2e12, either way.
 - `taken_at` is an RFC 3339 time, kept to the nanosecond, and sheets show it in UTC. The same instant
   in another offset is the same value. It isn't compared with the server's clock, so a logger whose
@@ -63,7 +51,10 @@
   aren't compared, so only their reading is rejected. Half a surrogate pair is read as U+FFFD.
 - An acknowledgment's lists are in the batch's order. A number that comes twice in a batch counts as
   resent, and so can be in more than one list.
-- A conflict is reported only to the logger. The value that lost isn't kept.
+- A conflict or a rejected reading is reported only to the logger, and what it sent isn't kept.
+- Sequence numbers belong to the gauge, so a replacement logger has to count on from the last one.
+  If it counts from 0 again, its readings are conflicts.
+- Every engineer sees every bridge.
 - An upload ignores an `idempotency-key` header.
 - A gauge that isn't registered gets the same 403 `not_your_gauge` as another logger's.
 - A gauge holds up to 10 million readings. A batch that would take it past that is refused whole, with
