@@ -25,12 +25,8 @@ pub fn add_routes(edit router: http.Router<Text>) {
 
 // server/members limits wrong passwords itself.
 fn log_in(_: Anyone<NoLimit>, request: Request) -> Response {
-  members.log_in(
-    request,
-    members.login_in(request, "name"),
-    database,
-    (_, member) => reply_to(member),
-  )
+  login = members.login_in(request, "name")
+  members.log_in(request, login, database, (_, member) => reply_to(member))
 }
 
 // To a client, every admin has the same role, whatever their rank.

@@ -42,8 +42,7 @@ fn entry_of(node: json.Node) -> Entry {
   :good(Sent { seq, taken_at, width_mm })
 }
 
-// As for any integer in a request, 3.0 will do, unless it's so long that a float may have rounded
-// it.
+// As for any integer in a request, 3.0 will do, unless it's too long to be exact as a float.
 fn seq_of(node: json.Node) -> Seq? {
   :number(text) = node.value() else return none
   whole = if text.strip_suffix(".0") is some(digits) and digits.size <= 15 { digits } else { text }
