@@ -2,9 +2,7 @@
 
 ## Open questions about the spec
 
-- **What about readings that a thief uploaded?** With an admin's account they can issue themselves a
-  logger's key. Their readings stay after they're removed, since rule 5 holds, and the real ones with
-  those numbers become conflicts. Such a gauge has to be registered again under a new name.
+None.
 
 ## Rules that must always hold
 
@@ -14,7 +12,8 @@
    the batches were ordered or repeated.
 4. A batch with no new numbers changes nothing.
 5. A stored reading is never changed or removed, and nor is its gauge removed. If I resend it with
-   another value, I'm told.
+   another value, I'm told. That goes for a thief's readings too: they stay after the thief is shut
+   out, and the real ones with those numbers become conflicts.
 6. Only a gauge's own logger can add readings to it. Only an admin can say which logger that is, or
    issue or revoke a key, and that holds from their reply on, even for an upload that has begun.
 7. A logger that half-closes its connection still gets its acknowledgment, and an upload that is cut
@@ -28,6 +27,10 @@
 11. Every reading of an acknowledged batch is reported exactly once, as stored, duplicate, conflict or
     rejected, and a rejected one stores nothing.
 12. Only an admin who was added later can remove an admin, so the newest can't be shut out by removal.
+13. Once a breach is acknowledged to its logger, its gauge is in alarm until someone signs off a count
+    that includes it, however late it arrived and whatever restarts.
+14. A status agrees with its gauge's sheet. For a given watch, the counts, latest, growth and peak
+    depend only on the stored readings, never on how batches were ordered or repeated.
 
 ## Other rules that a user would notice
 
@@ -71,3 +74,18 @@
 - `GET /admins` sorts names by their bytes, so capitals come first.
 - An upload updates its key's `key_last_used_at`, even if it has no new numbers.
 - Of a batch that arrives during a download, the sheet may have all, some or none.
+- Duplicates, conflicts, rejected readings and refused batches affect no status. So a gauge goes silent
+  if it's full, or if its logger only sends those.
+- A gauge that's given another logger or bridge keeps its watch. Watches and sign-offs survive restarts
+  as readings do.
+- A watch's `baseline_seq` is a sequence number, and its `limit_mm` is read like a width and must then
+  be above 0. `silent_after_s` is whole, from 1 to 31,536,000.
+- A gauge's watches are numbered from 1, and no number is used twice. Each begins with nothing signed
+  off, so it may be in alarm at once. It's silent at once if the last reading is old enough.
+- A watch can be set on a full gauge. Uploads may wait meanwhile, but don't fail.
+- A sign-off's note is 1 to 500 bytes that aren't blank. A negative count is 400, and any `watch` but
+  the current one is 409 `stale`, whatever the count.
+- A malformed watch or sign-off is 400 even if its gauge isn't registered, and `in_alarm` comes before
+  `no_baseline`.
+- `last_sign_off` outlasts its watch and its author's account. Earlier sign-offs aren't kept.
+- In `GET /statuses`, an empty `?bridge=` and `?attention=false` filter nothing.

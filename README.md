@@ -60,7 +60,7 @@ the batch. A replacement logger has to count on from its gauge's last number.
 | `PUT /password` | engineer, admin | Takes `{password, new_password}`, and returns a new token |
 | `GET /healthz` | anyone | Whether it's serving |
 
-NOTES.md has the other limits, and a question that the spec leaves open.
+NOTES.md has the other limits.
 
 ## Taking back a stolen admin's account
 
