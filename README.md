@@ -85,6 +85,7 @@ NOTES.md has the other limits.
   good readings. A new number gets the first good value that was sent for it, and other gauges are
   left alone.
 - A batch with no new numbers changes no readings.
+- No batch of over 5,000 entries, good or bad, is accepted. That one of 5,000 can be read is only tested.
 - The acknowledgment has as `stored` exactly the numbers that the series gained, once each, and as
   `conflicts` exactly those sent with a value that the series doesn't have. A number in `duplicates`
   was sent with the value that the series has. Every good reading's number is listed. An idempotency
@@ -130,7 +131,7 @@ The three rules that begin "No route" are also **checked on every change,** as t
   list.
 - Noticing that a session has ended, which stops its downloads and nobody else's.
 - Who may use each route, and that no other reply tells a logger or a stranger about another gauge.
-- The limits. The tests reach a small quota, and slow/full_gauge.py fills a gauge to the real one and
+- The other limits. The tests reach a small quota, and slow/full_gauge.py fills a gauge to the real one and
   downloads it.
 
 src/model.tests also compares the whole server with a plain list, over generated uploads, changes of

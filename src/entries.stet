@@ -11,9 +11,11 @@ pub type Entry = good(Sent) | bad(Text?)
 // A batch is one change, which other loggers wait for.
 const max_entries = 5000
 
+pub type Batch = List<Entry> where it.size <= max_entries
+
 // Fails with 400 if the body as a whole is wrong. It isn't read as a declared type, since that
 // would also refuse it for what's inside one entry.
-pub fn read_batch(body: [u8]) -> List<Entry> {
+pub fn read_batch(body: [u8]) -> Batch {
   {
     doc = json.parse_with(body, json.Options { from_request: true, keep_deeper_raw: true })
     if unknown_name(doc.root().entries(), ["readings"]) is some(name) {

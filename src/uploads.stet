@@ -89,6 +89,9 @@ fn accept(
   batch: [Entry],
   quota: Int,
 ) -> Acknowledgment {
+  // No route can hand over a larger batch, counting its bad entries too.
+  proved require batch.size <= 5000
+
   // The good readings go into that gauge's series, and the acknowledgment says what became of them.
   claim if succeeds {
     series.is_merged((old state).readings, state.readings, gauge, good_readings(batch))
