@@ -14,6 +14,7 @@ import ./accounts
 import ./downloads
 import ./gauges
 import ./loggers
+import ./statuses
 import ./uploads
 import ./state { admin_role, database, State }
 
@@ -33,6 +34,7 @@ fn add_routes(edit router: http.Router<Text>) {
   downloads.add_routes(edit router)
   gauges.add_routes(edit router)
   loggers.add_routes(edit router)
+  statuses.add_routes(edit router)
   uploads.add_routes(edit router)
   router.health("/healthz", () => true)
 }

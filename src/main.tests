@@ -45,6 +45,7 @@ fn set_up_logger(name: Str) -> Customer {
       "/gauges",
       "/gauges/:gauge",
       "/gauges/:gauge/readings.csv",
+      "/gauges/:gauge/status",
       "/password",
       "/logout",
     ],

@@ -95,3 +95,9 @@ pub fn rows_of(sheet: Str) -> List<(Int, Text)> {
 }
 
 data SheetRow is csv.Csv { seq: Int, width_mm: Text }
+
+pub fn status_seen_by(person: TestClient, gauge: Str) -> Reply {
+  reply = person.get("/gauges/{gauge}/status")
+  expect reply.status() == 200
+  reply
+}

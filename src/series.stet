@@ -17,6 +17,17 @@ pub data Reading { taken_at: time.Timestamp, width_mm: Millimeters }
 // order, with each number once. Readings are never removed, so they're on disk and not in memory.
 pub type Readings = store.Table<(Text, Int), Reading, store.OnDisk>
 
+// A series' lowest and highest numbers, and the reading that has the highest.
+pub data Ends { lowest: Int, highest: Int, latest: Reading }
+
+// Returns none for a gauge with no readings.
+pub fn ends_of(readings: Readings, gauge: Str) -> Ends? {
+  [((_, lowest), _)] = readings.all().under(gauge).limit(1).to_list() else return none
+  [((_, highest), latest)] = readings.all().under(gauge).reversed().limit(1).to_list()
+    else panic("a series that has a first reading has a last")
+  Ends { lowest, highest, latest }
+}
+
 // A good reading from a logger's batch.
 pub data Sent { seq: Seq, taken_at: time.Timestamp, width_mm: Millimeters }
 

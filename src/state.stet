@@ -22,6 +22,9 @@ pub type State {
   pub logger_keys: store.Table<Text, Text> = store.Table(),
 
   pub readings: series.Readings = store.Table(),
+
+  // When an upload last stored a reading, by gauge. Older releases didn't record it.
+  pub last_stored_at: store.Table<Text, Moment> = store.Table(),
 }
 
 pub State is store.Tables
@@ -36,7 +39,7 @@ pub State is saved_state.Stored {
 
   fn rules(before: State, after: State, edit tx: Tx) {
     // A new table won't compile until it's listed here.
-    State { gauges, logger_keys, readings } = after
+    State { gauges, logger_keys, readings, last_stored_at: _ } = after
 
     is_admin = tx.role >= admin_role
     only_admins = gauges.all_changes(before.gauges, (_, _, _) => is_admin)

@@ -27,7 +27,7 @@ pub data Quota { readings_per_gauge: Int = 10_000_000 }
 // The store syncs the change to disk before the acknowledgment is sent.
 fn upload(caller: SignedIn<Text>, request: Request, gauge: Str, body: http.Body) -> Response {
   // `accept` gets the gauge in the path, all of the batch, and the server's own quota.
-  claim before accept(_, _, given_gauge, given_batch, given_quota) {
+  claim before accept(_, _, given_gauge, given_batch, given_quota, _) {
     given_gauge == gauge
       and (any entries.read_batch(bytes) returned sent {
         bytes == body.bytes and given_batch == sent
@@ -63,7 +63,10 @@ fn upload(caller: SignedIn<Text>, request: Request, gauge: Str, body: http.Body)
     // `accept` alone decides, for this caller, and the reply is its acknowledgment.
     claim accept.calls.size == 1 and fails == (accept failed _)
     claim every accept failed refusal { fails e and identical(e, refusal) }
-    claim before accept(_, caller_id, _, _, _) { caller_id == (old tx).user_id }
+    claim before accept(_, caller_id, _, _, _, now) {
+      caller_id == (old tx).user_id and now == (old tx).now
+    }
+
     claim before http.json_of<Acknowledgment>(status, sent) {
       status == 200 and last accept returned acknowledgment and sent == acknowledgment
     }
@@ -72,7 +75,7 @@ fn upload(caller: SignedIn<Text>, request: Request, gauge: Str, body: http.Body)
       last http.json_of<Acknowledgment> returned reply and identical(result, reply)
     }
 
-    http.json_of(200, accept(edit state, tx.user_id, gauge, batch, quota))
+    http.json_of(200, accept(edit state, tx.user_id, gauge, batch, quota, tx.now))
   })
 }
 
@@ -88,6 +91,7 @@ fn accept(
   gauge: Str,
   batch: [Entry],
   quota: Int,
+  now: Moment,
 ) -> Acknowledgment {
   // No route can hand over a larger batch, counting its bad entries too.
   proved require batch.size <= 5000
@@ -110,7 +114,21 @@ fn accept(
       and stored.size + duplicates.size + conflicts.size + result.rejected.size == batch.size
   }
 
-  claim identical(state, State { ..old state, readings: state.readings })
+  // Only a stored reading affects a status, and only its own gauge's.
+  claim identical(state, State {
+    ..old state,
+    readings: state.readings,
+    last_stored_at: state.last_stored_at,
+  })
+
+  claim if succeeds {
+    if result.merged.value.stored.is_empty() {
+      identical(state, old state)
+    } else {
+      state.last_stored_at.row(gauge) == some(now)
+        and state.last_stored_at.differs_only_at((old state).last_stored_at, gauge)
+    }
+  }
 
   // There are just two reasons to refuse a batch.
   claim if not (old state).is_logger_of(caller_id, gauge) {
@@ -135,8 +153,12 @@ fn accept(
   if not state.is_logger_of(caller_id, gauge) { fail not_your_gauge() }
 
   merged = series.merge(edit state.readings, gauge, good_readings(batch))
-  if not merged.stored.is_empty() and state.readings.count_under(gauge) > quota {
-    fail error.conflict("a gauge may have at most {quota} readings", code: "gauge_full")
+  if not merged.stored.is_empty() {
+    if state.readings.count_under(gauge) > quota {
+      fail error.conflict("a gauge may have at most {quota} readings", code: "gauge_full")
+    }
+
+    state.last_stored_at.put(gauge, now)
   }
 
   Acknowledgment { merged: Flat(merged), rejected: entries.rejections(batch) }

@@ -176,13 +176,15 @@ test "a full gauge refuses new numbers, but still acknowledges a resend" {
   }
 
   current.logger_keys.put("north", "n")
+  now = Moment.epoch()
   three = entries.read_batch(batch_of([(1, "0.41"), (2, "0.42"), (3, "0.43")]))
-  expect accept(edit current, "key:n", "pier-10", three[..2], quota: 2).merged.value.stored
+  expect accept(edit current, "key:n", "pier-10", three[..2], quota: 2, now).merged.value.stored
     == [1, 2]
-  expect accept(edit current, "key:n", "pier-1", three[..2], quota: 2).merged.value.stored == [1, 2]
-  expect accept(edit current, "key:n", "pier-1", three[..2], quota: 1).merged.value.duplicates
+  expect accept(edit current, "key:n", "pier-1", three[..2], quota: 2, now).merged.value.stored
     == [1, 2]
-  expect accept(edit current, "key:n", "pier-1", three, quota: 2) fails error.Error {
+  expect accept(edit current, "key:n", "pier-1", three[..2], quota: 1, now).merged.value.duplicates
+    == [1, 2]
+  expect accept(edit current, "key:n", "pier-1", three, quota: 2, now) fails error.Error {
     status: 409,
     ..,
   }
