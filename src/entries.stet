@@ -54,7 +54,7 @@ fn seq_of(node: json.Node) -> Seq? {
 fn time_of(node: json.Node) -> time.Timestamp? { time.Timestamp.read(try node.as_text()) }
 
 // As for any Decimal in a request, it may be in quotes if it has no exponent.
-fn width_of(node: json.Node) -> Millimeters? {
+pub fn width_of(node: json.Node) -> Millimeters? {
   number = match node.value() {
     :number(text) => text
     :text(text) if json.Number.of(text) is not none and not text.lower_ascii().has('e') => text

@@ -11,6 +11,7 @@ import server/members
 import server/saved_state
 import server/saved_state_disk
 import ./accounts
+import ./alarms
 import ./downloads
 import ./gauges
 import ./loggers
@@ -31,6 +32,7 @@ claim never uses http.Stream.write except [http.Stream.send_with, http.BodyWrite
 
 fn add_routes(edit router: http.Router<Text>) {
   accounts.add_routes(edit router)
+  alarms.add_routes(edit router)
   downloads.add_routes(edit router)
   gauges.add_routes(edit router)
   loggers.add_routes(edit router)

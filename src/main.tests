@@ -2,11 +2,11 @@
 import json
 import server/access_test { Customer }
 import server/request_search
-import server/scenarios { anonymous }
+import server/scenarios { TestClient, anonymous }
 import server/two_worlds
 import ./scenes {
-  enroll, fit_gauge, new_key, register_gauge, send_batch, signed_in, start_with_admin, id_of,
-  with_key, with_server,
+  enroll, fit_gauge, new_key, register_gauge, send_batch, set_watch, signed_in, start_with_admin,
+  id_of, with_key, with_server,
 }
 
 with scenarios
@@ -30,6 +30,7 @@ fn set_up_logger(name: Str) -> Customer {
   engineer = scenarios.as_user("{name}-engineer").with_login(changed)
   logger = with_key(name, fit_gauge(admin, "{name}-gauge", name))
   expect send_batch(logger, "{name}-gauge", [(1, "0.41"), (2, "0.42")]).status() == 200
+  expect set_watch(engineer, "{name}-gauge", 1, "0.2").status() == 200
 
   // A replay of this set-up can only follow an id that's in one of its replies.
   retired_id = id_of("{name}-retired")
@@ -46,12 +47,13 @@ fn set_up_logger(name: Str) -> Customer {
       "/gauges/:gauge",
       "/gauges/:gauge/readings.csv",
       "/gauges/:gauge/status",
+      "/gauges/:gauge/watch",
       "/password",
       "/logout",
     ],
     refused: [
       (logger, "/* except /gauges/:gauge/readings /login /healthz"),
-      (engineer, "POST PUT DELETE /gauges/*"),
+      (engineer, "POST PUT DELETE /gauges/* except /gauges/:gauge/watch"),
       (engineer, "/loggers/*"),
       (engineer, "/engineers/*"),
       (engineer, "/admins/*"),
@@ -69,6 +71,13 @@ test "no sequence of requests breaks a rule" (seed: request_search.Seed) {
   request_search.run(with_admins, seed, set_up_logger)
 }
 
+// two_worlds can't work out these requests by itself.
+fn try_staff_writes(outsider: TestClient) {
+  _ = outsider.delete("/admins/{id_of("admin")}")
+  _ = set_watch(outsider, "pier-1", 1, "0.2")
+  _ = outsider.delete("/gauges/pier-1/watch")
+}
+
 test "a logger or a stranger can't tell whether another gauge is registered" {
   two_worlds.run(with_server, worlds => {
     admin = signed_in("admin")
@@ -78,7 +87,7 @@ test "a logger or a stranger can't tell whether another gauge is registered" {
     _ = worlds.secretly(owner: admin, outsiders, () => register_gauge(admin, "pier-1", "north"))
     for outsider in outsiders {
       _ = send_batch(outsider, "pier-1", [(1, "0.41")])
-      _ = outsider.delete("/admins/{id_of("admin")}")
+      try_staff_writes(outsider)
     }
   })
 }
@@ -95,7 +104,7 @@ test "a logger or a stranger can't tell what another gauge has read" {
     // An acknowledgment would tell a right guess from a wrong one.
     for outsider in outsiders {
       for gauge in ["pier-1", "pier-2"] { _ = send_batch(outsider, gauge, [(1, "0.41"), (1, "9")]) }
-      _ = outsider.delete("/admins/{id_of("admin")}")
+      try_staff_writes(outsider)
     }
   })
 }

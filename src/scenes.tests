@@ -101,3 +101,20 @@ pub fn status_seen_by(person: TestClient, gauge: Str) -> Reply {
   expect reply.status() == 200
   reply
 }
+
+pub fn set_watch(
+  person: TestClient,
+  gauge: Str,
+  baseline_seq: Int,
+  limit_mm: Str,
+  silent_after_s: Int = 86_400,
+) -> Reply {
+  person.put(
+    "/gauges/{gauge}/watch",
+    "\{\"baseline_seq\":{baseline_seq},\"limit_mm\":{limit_mm},\"silent_after_s\":{silent_after_s}}",
+  )
+}
+
+pub fn is_conflict(reply: Reply, code: Str) -> Bool {
+  reply.status() == 409 and reply.text_at("error") == code
+}

@@ -2,6 +2,7 @@
 import server/saved_state { Tx }
 import server/store
 import ./series
+import ./watches { Watch }
 
 const name_letters = ascii_set_where(c => c is 'a'..='z' | 'A'..='Z' | '0'..='9' | '-' | '_')
 
@@ -25,6 +26,10 @@ pub type State {
 
   // When an upload last stored a reading, by gauge. Older releases didn't record it.
   pub last_stored_at: store.Table<Text, Moment> = store.Table(),
+
+  // Each gauge's current watch, and how many it has ever had.
+  pub watches: store.Table<Text, Watch> = store.Table(),
+  pub watches_set: store.Table<Text, Size> = store.Table(),
 }
 
 pub State is store.Tables
@@ -39,7 +44,7 @@ pub State is saved_state.Stored {
 
   fn rules(before: State, after: State, edit tx: Tx) {
     // A new table won't compile until it's listed here.
-    State { gauges, logger_keys, readings, last_stored_at: _ } = after
+    State { gauges, logger_keys, readings, last_stored_at: _, watches: _, watches_set: _ } = after
 
     is_admin = tx.role >= admin_role
     only_admins = gauges.all_changes(before.gauges, (_, _, _) => is_admin)

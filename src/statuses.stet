@@ -7,6 +7,7 @@ import server/http { Request, SignedIn }
 import server/verbs { Verbs }
 import ./series { Reading }
 import ./state { database, State }
+import ./watches { Watch }
 
 pub fn add_routes(edit router: http.Router<Text>) { router.read("GET /gauges/:gauge/status", show) }
 
@@ -17,37 +18,78 @@ pub data Status {
   missing: Int,
   latest: ReadingView?,
   last_stored_at: Moment?,
+  watch: WatchView?,
+  alarm: Bool,
+  silent: Bool,
 }
 
 pub Status is Json { writes_null = true }
 
+pub data WatchView {
+  number: Int,
+  baseline_seq: Int,
+  limit_mm: json.Number,
+  silent_after_s: Int,
+  growth_mm: json.Number,
+  peak: ReadingView?,
+  breaches: Int,
+  signed_off: Int,
+}
+
+pub WatchView is Json { writes_null = true }
+
 pub data ReadingView is Json { seq: Int, taken_at: time.Timestamp, width_mm: json.Number }
 
 fn show(_: SignedIn<Text>, request: Request, gauge: Str) -> Status {
-  database.read(request, state => status_of(state, gauge))
+  now = Clock.now()
+  database.read(request, state => status_of(state, gauge, now))
 }
 
 // This reads only the two ends of the series, and the store counts rows without visiting them.
-pub fn status_of(state: State, name: Str) -> Status {
+pub fn status_of(state: State, name: Str, now: Moment) -> Status {
   gauge = error.found(state.gauges.get(name))
   count = state.readings.count_under(name)
   ends = series.ends_of(state.readings, name)
+  watch = state.watches.get(name)
   Status {
     name,
     bridge: gauge.bridge,
     readings: count,
     missing: if ends is some(found) { found.highest - found.lowest + 1 - count } else { 0 },
-    latest: ends.map(found => view_of(found.highest, found.latest)),
+    latest: ends.map(found => reading_view(found.highest, found.latest)),
     last_stored_at: state.last_stored_at.get(name),
+    watch: watch.map(set => watch_view(set, ends?.latest else panic("a baseline is stored"))),
+    alarm: is_in_alarm(state, name),
+    silent: is_silent(state, name, now),
   }
 }
 
-fn view_of(seq: Int, reading: Reading) -> ReadingView {
+fn is_in_alarm(state: State, gauge: Str) -> Bool {
+  state.watches.get(gauge) is some(watch) and watch.is_in_alarm()
+}
+
+fn is_silent(state: State, gauge: Str, now: Moment) -> Bool {
+  state.watches.get(gauge) is some(watch) and watch.is_silent(state.last_stored_at.get(gauge), now)
+}
+
+fn watch_view(watch: Watch, latest: Reading) -> WatchView {
+  WatchView {
+    number: watch.number,
+    baseline_seq: watch.threshold.baseline_seq,
+    limit_mm: in_millimeters(watch.threshold.limit_mm.units),
+    silent_after_s: watch.silent_after_s,
+    growth_mm: in_millimeters(watch.threshold.growth_of(latest)),
+    peak: watch.tally.peak.map(peak => reading_view(peak.seq, peak.reading)),
+    breaches: watch.tally.breaches,
+    signed_off: watch.signed_off,
+  }
+}
+
+fn reading_view(seq: Int, reading: Reading) -> ReadingView {
   ReadingView { seq, taken_at: reading.taken_at, width_mm: in_millimeters(reading.width_mm.units) }
 }
 
-// Writes a number as a sheet does. It takes an i128, since the difference of two widths may not fit
-// in a width.
+// Writes a number as a sheet does. `units` are millionths.
 fn in_millimeters(units: i128) -> json.Number {
   text = decimal.text(units, series.Millimeters.places).without_trailing_zeros()
   json.Number.of(text) else panic("a decimal is a JSON number")

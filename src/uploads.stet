@@ -10,6 +10,7 @@ import server/verbs { Verbs }
 import ./entries { Entry, Rejection, good_readings }
 import ./series { Merged, Sent }
 import ./state { database, State }
+import ./watches { Watch }
 
 pub fn add_routes(edit router: http.Router<Text>) {
   // A busy server skips a queued write whose client has left, and it can't tell that from a
@@ -119,6 +120,7 @@ fn accept(
     ..old state,
     readings: state.readings,
     last_stored_at: state.last_stored_at,
+    watches: state.watches,
   })
 
   claim if succeeds {
@@ -127,6 +129,9 @@ fn accept(
     } else {
       state.last_stored_at.row(gauge) == some(now)
         and state.last_stored_at.differs_only_at((old state).last_stored_at, gauge)
+        and every other: Text {
+          if other != gauge { state.watches.row(other) == (old state).watches.row(other) }
+        }
     }
   }
 
@@ -159,6 +164,11 @@ fn accept(
     }
 
     state.last_stored_at.put(gauge, now)
+    if state.watches.get(gauge) is some(watch) {
+      var tally = watch.tally
+      tally.add_stored(watch.threshold, state.readings, gauge, merged.stored)
+      state.watches.put(gauge, Watch { ..watch, tally })
+    }
   }
 
   Acknowledgment { merged: Flat(merged), rejected: entries.rejections(batch) }

@@ -1,0 +1,98 @@
+import server/scenarios { TestClient, wait }
+import ./scenes {
+  enroll, fit_gauge, is_conflict, send_batch, set_watch, signed_in, status_seen_by, with_key,
+  with_server,
+}
+
+with scenarios
+
+// Gives the scene an engineer and pier-1's logger, which has sent reading 1, of 0.4 mm.
+fn with_gauge(scene: fn(TestClient, TestClient)) {
+  with_server(() => {
+    admin = signed_in("admin")
+    north = with_key("north", fit_gauge(admin, "pier-1", "north"))
+    expect enroll(admin, "eve").status() == 201
+    expect send_batch(north, "pier-1", [(1, "0.4")]).status() == 200
+    scene(signed_in("eve"), north)
+  })
+}
+
+test "a limit is read like a width" {
+  with_gauge((eve, _) => {
+    for (sent, kept) in [
+      ("0.0000005", "0.000001"),
+      ("0.1999995", "0.2"),
+      (`"0.25"`, "0.25"),
+      (" 2e1 ", "20"),
+      ("9223372036854.775807", "9223372036854.775807"),
+    ] {
+      expect set_watch(eve, "pier-1", 1, sent).body.contains("\"limit_mm\":{kept},")
+    }
+  })
+}
+
+test "a malformed watch is refused, and uses no number" {
+  with_gauge((eve, _) => {
+    nested = "[".repeat(2000) + "]".repeat(2000)
+    for limit in ["0", "-1", "0.00000049", "1e13", `"2e1"`, `"wide"`, "null", "true", nested] {
+      refused = set_watch(eve, "pier-1", 1, limit)
+      expect refused.status() == 400 and refused.text_at("field") == "limit_mm"
+    }
+
+    for body in [
+      `{"baseline_seq":-1,"limit_mm":1,"silent_after_s":1}`,
+      `{"baseline_seq":9007199254740992,"limit_mm":1,"silent_after_s":1}`,
+      `{"baseline_seq":"1","limit_mm":1,"silent_after_s":1}`,
+      `{"baseline_seq":1,"limit_mm":1,"silent_after_s":0}`,
+      `{"baseline_seq":1,"limit_mm":1,"silent_after_s":1.5}`,
+      `{"baseline_seq":1,"limit_mm":1,"silent_after_s":31536001}`,
+      `{"baseline_seq":1,"limit_mm":1,"silent_after_s":1,"breaches":0}`,
+      `{"baseline_seq":1,"limit_mm":1,"limit_mm":1,"silent_after_s":1}`,
+      `{"baseline_seq":1,"limit_mm":1}`,
+      `{"baseline_seq":1,"silent_after_s":1}`,
+      `{"limit_mm":1,"silent_after_s":1}`,
+      "",
+    ] {
+      expect eve.put("/gauges/pier-1/watch", body).status() == 400
+    }
+
+    expect is_conflict(set_watch(eve, "pier-1", 0, "1"), "no_baseline")
+    expect set_watch(eve, "pier-2", 1, "1").status() == 404
+    expect eve.delete("/gauges/pier-2/watch").status() == 404
+    expect set_watch(eve, "pier-1", 1, "1", 31_536_000).int_at("watch.number") == 1
+  })
+}
+
+test "a breach counts once, whether it came before the watch or after" {
+  with_gauge((eve, north) => {
+    batches: [[(Int, Str)]] = [
+      [(6, "0.7"), (7, "0.1")],
+      [(0, "9"), (4, "0.7"), (4, "0.7"), (2, "0.599999"), (2, "9")],
+      [(3, "0.6"), (6, "0.7")],
+    ]
+
+    sent_first = each(0..=3)
+    for batch in batches[..sent_first] { _ = send_batch(north, "pier-1", batch) }
+    _ = set_watch(eve, "pier-1", 1, "0.2")
+    for batch in batches[sent_first..] { _ = send_batch(north, "pier-1", batch) }
+
+    status = status_seen_by(eve, "pier-1")
+    expect status.int_at("watch.breaches") == 3 and status.int_at("watch.peak.seq") == 4
+    expect status.json_at("watch.growth_mm") == "-0.3" and status.json_at("alarm") == "true"
+    expect is_conflict(set_watch(eve, "pier-1", 99, "5"), "in_alarm")
+    expect is_conflict(eve.delete("/gauges/pier-1/watch"), "in_alarm")
+  })
+}
+
+test "silence is timed from the last stored reading, even one from before the watch" {
+  with_gauge((eve, north) => {
+    wait(50s)
+    expect status_seen_by(eve, "pier-1").json_at("silent") == "false"
+    expect set_watch(eve, "pier-1", 1, "1", silent_after_s: 49).json_at("silent") == "true"
+    expect set_watch(eve, "pier-1", 1, "1", silent_after_s: 60).json_at("silent") == "false"
+    wait(10s)
+    expect status_seen_by(eve, "pier-1").json_at("silent") == "true"
+    _ = send_batch(north, "pier-1", [(0, "0.4")])
+    expect status_seen_by(eve, "pier-1").json_at("silent") == "false"
+  })
+}
