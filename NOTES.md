@@ -82,7 +82,8 @@ None.
   be above 0. `silent_after_s` is whole, from 1 to 31,536,000.
 - A gauge's watches are numbered from 1, and no number is used twice. Each begins with nothing signed
   off, so it may be in alarm at once. It's silent at once if the last reading is old enough.
-- A watch can be set on a full gauge. Uploads may wait meanwhile, but don't fail.
+- A watch can be set on a full gauge. Uploads may wait meanwhile, but don't fail. Watches are set one
+  at a time, and one that isn't done within five minutes gets 503.
 - A sign-off's note is 1 to 500 bytes that aren't blank. A negative count is 400, and any `watch` but
   the current one is 409 `stale`, whatever the count.
 - A malformed watch or sign-off is 400 even if its gauge isn't registered, and `in_alarm` comes before

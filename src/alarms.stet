@@ -1,31 +1,48 @@
 // The routes by which engineers set and remove watches.
 import error
 import json { Json }
+import semaphore
+import settings
+import tasks
 import server/http { Request, Response, SignedIn }
 import server/verbs { Verbs }
 import ./entries
 import ./series { Seq }
 import ./state { database, State }
 import ./statuses { status_of }
-import ./watches { Limit, Silence, Threshold, Watch }
+import ./uploads { Quota }
+import ./watches { Limit, Silence, Tally, Threshold, Watch }
 
 pub fn add_routes(edit router: http.Router<Text>) {
   router.write("DELETE /gauges/:gauge/watch", delete_watch)
 
-  // Only on a route with a time limit of its own may a change compute for more than a second.
+  // A full gauge takes seconds to read, and others may be ahead of it.
   router.with(http.Options { time_limit: 5m }, group => {
     group.write("PUT /gauges/:gauge/watch", put_watch)
   })
 }
 
+// Watches are set one at a time, so that two on a gauge don't keep replacing each other's draft.
+pub locked port WatchTurns = semaphore.Semaphore
+
 data NewWatch is Json { baseline_seq: Seq, limit_mm: json.RawJson, silent_after_s: Silence }
 
+// The series is tallied in many short changes. Uploads that waited behind a few long ones would run
+// out of time.
 fn put_watch(caller: SignedIn<Text>, request: Request, gauge: Str, new: NewWatch) -> Response {
   limit_mm = error.check_field("limit_mm", limit_of(new.limit_mm), "must be a width above 0")
-  database.write(request, caller, (state, tx) => {
-    start_watch(edit state, gauge, new.baseline_seq, limit_mm, new.silent_after_s, tx.now)
-    http.json_of(200, status_of(state, gauge, tx.now))
-  })
+  terms = Terms { baseline_seq: new.baseline_seq, limit_mm, silent_after_s: new.silent_after_s }
+  count = settings.Given<Quota>.get().readings_per_step
+  semaphore.with_permit(WatchTurns, () => {
+    while database.change(caller, (state, _) => draft(edit state, gauge, terms, count)) {}
+
+    database.write(request, caller, (state, tx) => {
+      start_watch(edit state, gauge, terms, count, tx.now)
+      http.json_of(200, status_of(state, gauge, tx.now))
+    })
+  }) catch tasks.CancelReason(_) {
+    fail error.unavailable("the watch didn't get its turn")
+  }
 }
 
 fn limit_of(sent: json.RawJson) -> Limit? {
@@ -33,25 +50,48 @@ fn limit_of(sent: json.RawJson) -> Limit? {
   Limit.of(try entries.width_of(doc.root()))
 }
 
-// The series is read in the change that saves the watch, so no upload can come between the two.
-fn start_watch(
-  edit state: State,
-  gauge: Str,
-  baseline_seq: Seq,
-  limit_mm: Limit,
-  silent_after_s: Silence,
-  now: Moment,
-) {
-  if not state.gauges.has(gauge) { fail error.not_found() }
-  if state.watches.get(gauge) is some(current) and current.is_in_alarm() { fail in_alarm() }
-  baseline = state.readings.get((gauge, baseline_seq))
-    else fail error.conflict("the baseline has to be a stored reading", code: "no_baseline")
+data Terms { baseline_seq: Seq, limit_mm: Limit, silent_after_s: Silence }
 
-  threshold = Threshold { baseline_seq, baseline_mm: baseline.width_mm, limit_mm }
-  tally = watches.tally_of(state.readings, gauge, threshold)
+// Tallies up to `count` more readings, and returns whether to go on. It leaves any refusal to the
+// write that follows, which may be a repeat that's owed its first reply.
+fn draft(edit state: State, gauge: Str, terms: Terms, count: series.PageSize) -> Bool {
+  var tally = tally_so_far(state, gauge, terms) catch _ { return false }
+  tally.advance(state.readings, gauge, count)
+  state.draft_tallies.put(gauge, tally)
+  not tally.is_complete()
+}
+
+fn start_watch(edit state: State, gauge: Str, terms: Terms, count: series.PageSize, now: Moment) {
+  var tally = tally_so_far(state, gauge, terms)
+
+  // The draft is complete, unless what stood in its way has only just gone.
+  while not tally.is_complete() { tally.advance(state.readings, gauge, count) }
+  state.draft_tallies.remove(gauge)
+
   number = (state.watches_set.get(gauge) else 0) + 1
   state.watches_set.put(gauge, number)
-  state.watches.put(gauge, Watch { number, threshold, silent_after_s, set_at: now, tally })
+  state.watches.put(gauge, Watch {
+    number,
+    silent_after_s: terms.silent_after_s,
+    set_at: now,
+    tally,
+  })
+}
+
+// Fails if the watch can't be set.
+fn tally_so_far(state: State, gauge: Str, terms: Terms) -> Tally {
+  if not state.gauges.has(gauge) { fail error.not_found() }
+  if state.watches.get(gauge) is some(current) and current.is_in_alarm() { fail in_alarm() }
+
+  Terms { baseline_seq, limit_mm, .. } = terms
+  baseline = state.readings.get((gauge, baseline_seq))
+    else fail error.conflict("the baseline has to be a stored reading", code: "no_baseline")
+  threshold = Threshold { baseline_seq, baseline_mm: baseline.width_mm, limit_mm }
+  if state.draft_tallies.get(gauge) is some(drafted) and drafted.threshold == threshold {
+    drafted
+  } else {
+    Tally(threshold)
+  }
 }
 
 fn delete_watch(caller: SignedIn<Text>, request: Request, gauge: Str) -> Response {

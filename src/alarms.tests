@@ -1,14 +1,14 @@
 import server/scenarios { TestClient, wait }
 import ./scenes {
   enroll, fit_gauge, is_conflict, send_batch, set_watch, signed_in, status_seen_by, with_key,
-  with_server,
+  with_quota,
 }
 
 with scenarios
 
 // Gives the scene an engineer and pier-1's logger, which has sent reading 1, of 0.4 mm.
 fn with_gauge(scene: fn(TestClient, TestClient)) {
-  with_server(() => {
+  with_quota(100, () => {
     admin = signed_in("admin")
     north = with_key("north", fit_gauge(admin, "pier-1", "north"))
     expect enroll(admin, "eve").status() == 201
@@ -94,5 +94,44 @@ test "silence is timed from the last stored reading, even one from before the wa
     expect status_seen_by(eve, "pier-1").json_at("silent") == "true"
     _ = send_batch(north, "pier-1", [(0, "0.4")])
     expect status_seen_by(eve, "pier-1").json_at("silent") == "false"
+  })
+}
+
+test "watches that are set at the same time each get their own number and count" {
+  with_gauge((eve, north) => {
+    _ = send_batch(north, "pier-1", [(2, "0.5"), (3, "0.45")])
+    replies =
+      simulate(only: [], () => tasks.map_index(3, i => set_watch(eve, "pier-1", i + 1, "1")))
+    expect replies.map(reply => reply.int_at("watch.number")).sorted() == [1, 2, 3]
+    expect replies[0].int_at("watch.peak.seq") == 2 and replies[1].int_at("watch.peak.seq") == 3
+    expect replies[2].json_at("watch.peak") == "null"
+  })
+}
+
+test "a watch that's repeated under its idempotency key gets its first reply, even in alarm" {
+  with_gauge((eve, north) => {
+    _ = send_batch(north, "pier-1", [(2, "0.6")])
+    keyed = eve.with_header("idempotency-key", "k")
+    first = set_watch(keyed, "pier-1", 1, "0.2")
+    expect first.json_at("alarm") == "true"
+      and set_watch(keyed, "pier-1", 1, "0.2").body == first.body
+  })
+}
+
+test "readings that arrive while a watch is being set count once, ahead of its steps or behind" {
+  with_gauge((eve, north) => {
+    _ = send_batch(north, "pier-1", List.filled_by(12, i => (10 * i + 10, "0.6")))
+    late = [(5, "0.7"), (55, "0.7"), (115, "0.7"), (125, "0.7")]
+    (set, statuses) = simulate(only: [], () => {
+      tasks.all(
+        () => set_watch(eve, "pier-1", 1, "0.2"),
+        () => tasks.map_index(late.size, i => send_batch(north, "pier-1", [late[i]]).status()),
+      )
+    })
+
+    expect statuses.all(status => status == 200)
+    expect set.int_at("watch.breaches") == set.int_at("readings") - 1
+    status = status_seen_by(eve, "pier-1")
+    expect status.int_at("watch.breaches") == 16 and status.int_at("watch.peak.seq") == 5
   })
 }

@@ -26,7 +26,9 @@ fn download(_: SignedIn<Text>, edit out: http.Stream, request: Request, gauge: S
     to.add("\u{feff}")  // This tells Excel that the file is UTF-8.
     sheet.write_row(["seq", "taken_at", "width_mm"])
     loop {
-      page = database.read(request, state => page_of(state.readings, gauge, next, span.through))
+      page = database.read(request, state => {
+        series.page_of(state.readings, gauge, next, span.through, rows_per_page)
+      })
 
       // The server's own check comes only every 30 s, in which a whole series could be sent.
       match to.still_signed_in() {
@@ -41,28 +43,6 @@ fn download(_: SignedIn<Text>, edit out: http.Stream, request: Request, gauge: S
       next = last_sent + 1
     }
   })
-}
-
-fn page_of(
-  readings: series.Readings,
-  gauge: Str,
-  first: Int,
-  last: Int,
-) -> List<((Text, Int), Reading)> {
-  // A sheet never shows another gauge's reading, or a value that isn't the stored one.
-  claim every (key, reading) in result { readings.row(key) == some(reading) }
-  claim every ((name, seq), _) in result { name == gauge and first <= seq <= last }
-
-  // The numbers rise, and a reading is left out only if it comes after a full page.
-  claim every i in 1..result.size { result[i - 1].0.1 < result[i].0.1 }
-  claim every seq in first..=last {
-    if readings.row((gauge, seq)) is not none {
-      (any (key, _) in result { key.1 == seq })
-        or (result.size == rows_per_page and result[result.size - 1].0.1 < seq)
-    }
-  }
-
-  readings.all().from((gauge, first)).through((gauge, last)).limit(rows_per_page).to_list()
 }
 
 fn cells_of(seq: Int, reading: Reading) -> List<Text> {

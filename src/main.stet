@@ -2,6 +2,7 @@
 // NOTES.md lists the rules that must always hold.
 
 import cores
+import semaphore
 import settings
 import system
 import server/auth
@@ -55,7 +56,9 @@ pub fn serve(quota: uploads.Quota) {
 
   // Check the settings first, since opening the data may upgrade it, and that can't be undone.
   http_config.validate(host)
-  with saved_state.Store = saved_state_disk.open(database), settings.Given = settings.give(quota) {
+  with saved_state.Store = saved_state_disk.open(database),
+      settings.Given = settings.give(quota),
+      alarms.WatchTurns = semaphore.Semaphore.new(1) {
     role = accounts.next_admin_role(database.members().list().items)
     members.add_admin_from_env("ADMIN_NAME", "ADMIN_PASSWORD", database, role)
     cores.each(config.core_count(port), _ => {

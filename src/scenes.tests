@@ -11,13 +11,13 @@ pub const admin_settings: [Str] = ["ADMIN_NAME=admin", "ADMIN_PASSWORD=admin pas
 
 pub fn with_server(scene: fn()) { scenarios.run(main.main, settings: admin_settings, scene) }
 
-// Runs the same server with a quota that a test can reach.
+// Runs the same server with a quota that a test can reach, and has a watch read in small steps.
 pub fn with_quota(readings_per_gauge: Int, scene: fn()) {
   scenarios.run(() => serve_with_quota(readings_per_gauge), settings: admin_settings, scene)
 }
 
 fn serve_with_quota(readings_per_gauge: Int) -> u8 {
-  main.serve(Quota { readings_per_gauge })
+  main.serve(Quota { readings_per_gauge, readings_per_step: 2 })
   0
 }
 

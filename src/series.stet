@@ -28,6 +28,31 @@ pub fn ends_of(readings: Readings, gauge: Str) -> Ends? {
   Ends { lowest, highest, latest }
 }
 
+pub type PageSize = Size where it >= 1
+
+pub fn page_of(
+  readings: Readings,
+  gauge: Str,
+  first: Int,
+  last: Int,
+  size: PageSize,
+) -> List<((Text, Int), Reading)> {
+  // A page never has another gauge's reading, or a value that isn't the stored one.
+  claim every (key, reading) in result { readings.row(key) == some(reading) }
+  claim every ((name, seq), _) in result { name == gauge and first <= seq <= last }
+
+  // The numbers rise, and a reading is left out only if it comes after a full page.
+  claim every i in 1..result.size { result[i - 1].0.1 < result[i].0.1 }
+  claim every seq in first..=last {
+    if readings.row((gauge, seq)) is not none {
+      (any (key, _) in result { key.1 == seq })
+        or (result.size == size and result[result.size - 1].0.1 < seq)
+    }
+  }
+
+  readings.all().from((gauge, first)).through((gauge, last)).limit(size).to_list()
+}
+
 // A good reading from a logger's batch.
 pub data Sent { seq: Seq, taken_at: time.Timestamp, width_mm: Millimeters }
 

@@ -2,7 +2,7 @@
 import server/saved_state { Tx }
 import server/store
 import ./series
-import ./watches { Watch }
+import ./watches { Tally, Watch }
 
 const name_letters = ascii_set_where(c => c is 'a'..='z' | 'A'..='Z' | '0'..='9' | '-' | '_')
 
@@ -30,6 +30,9 @@ pub type State {
   // Each gauge's current watch, and how many it has ever had.
   pub watches: store.Table<Text, Watch> = store.Table(),
   pub watches_set: store.Table<Text, Size> = store.Table(),
+
+  // The tally so far for a watch that's being set, by gauge.
+  pub draft_tallies: store.Table<Text, Tally, store.Unsaved> = store.Table(),
 }
 
 pub State is store.Tables
@@ -44,7 +47,15 @@ pub State is saved_state.Stored {
 
   fn rules(before: State, after: State, edit tx: Tx) {
     // A new table won't compile until it's listed here.
-    State { gauges, logger_keys, readings, last_stored_at: _, watches: _, watches_set: _ } = after
+    State {
+      gauges,
+      logger_keys,
+      readings,
+      last_stored_at: _,
+      watches: _,
+      watches_set: _,
+      draft_tallies: _,
+    } = after
 
     is_admin = tx.role >= admin_role
     only_admins = gauges.all_changes(before.gauges, (_, _, _) => is_admin)

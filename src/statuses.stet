@@ -73,12 +73,13 @@ fn is_silent(state: State, gauge: Str, now: Moment) -> Bool {
 }
 
 fn watch_view(watch: Watch, latest: Reading) -> WatchView {
+  threshold = watch.tally.threshold
   WatchView {
     number: watch.number,
-    baseline_seq: watch.threshold.baseline_seq,
-    limit_mm: in_millimeters(watch.threshold.limit_mm.units),
+    baseline_seq: threshold.baseline_seq,
+    limit_mm: in_millimeters(threshold.limit_mm.units),
     silent_after_s: watch.silent_after_s,
-    growth_mm: in_millimeters(watch.threshold.growth_of(latest)),
+    growth_mm: in_millimeters(threshold.growth_of(latest)),
     peak: watch.tally.peak.map(peak => reading_view(peak.seq, peak.reading)),
     breaches: watch.tally.breaches,
     signed_off: watch.signed_off,

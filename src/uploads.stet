@@ -10,7 +10,6 @@ import server/verbs { Verbs }
 import ./entries { Entry, Rejection, good_readings }
 import ./series { Merged, Sent }
 import ./state { database, State }
-import ./watches { Watch }
 
 pub fn add_routes(edit router: http.Router<Text>) {
   // A busy server skips a queued write whose client has left, and it can't tell that from a
@@ -21,9 +20,14 @@ pub fn add_routes(edit router: http.Router<Text>) {
 
 data Acknowledgment is Json { merged: Flat<Merged>, rejected: List<Rejection> }
 
-// This keeps one faulty logger from filling the disk. The default is a reading a minute for 19
-// years, and only tests give another.
-pub data Quota { readings_per_gauge: Int = 10_000_000 }
+// Only tests give other values.
+pub data Quota {
+  // This keeps one faulty logger from filling the disk. It's a reading a minute for 19 years.
+  readings_per_gauge: Int = 10_000_000,
+
+  // How many a new watch reads in one change. That takes about as long as storing a full batch.
+  readings_per_step: series.PageSize = 100_000,
+}
 
 // The store syncs the change to disk before the acknowledgment is sent.
 fn upload(caller: SignedIn<Text>, request: Request, gauge: Str, body: http.Body) -> Response {
@@ -121,6 +125,7 @@ fn accept(
     readings: state.readings,
     last_stored_at: state.last_stored_at,
     watches: state.watches,
+    draft_tallies: state.draft_tallies,
   })
 
   claim if succeeds {
@@ -164,11 +169,14 @@ fn accept(
     }
 
     state.last_stored_at.put(gauge, now)
-    if state.watches.get(gauge) is some(watch) {
-      var tally = watch.tally
-      tally.add_stored(watch.threshold, state.readings, gauge, merged.stored)
-      state.watches.put(gauge, Watch { ..watch, tally })
-    }
+    _ = state.watches.update(
+      gauge,
+      watch => watch.tally.add_stored(state.readings, gauge, merged.stored),
+    )
+    _ = state.draft_tallies.update(
+      gauge,
+      tally => tally.add_stored(state.readings, gauge, merged.stored),
+    )
   }
 
   Acknowledgment { merged: Flat(merged), rejected: entries.rejections(batch) }

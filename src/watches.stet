@@ -14,14 +14,35 @@ pub fn Threshold.growth_of(self, reading: Reading) -> i128 {
 
 pub data Peak { seq: Int, reading: Reading }
 
-// What a watch has found among the readings after its baseline. It's stored, so that a status
-// needn't read the series.
-pub data Tally { breaches: Size = 0, peak: Peak? = none }
+// What has been found among the readings that are numbered after the baseline, up to `through`.
+pub data Tally { threshold: Threshold, through: Seq, breaches: Size = 0, peak: Peak? = none }
+
+pub fn Tally.new(threshold: Threshold) -> Tally {
+  Tally { threshold, through: threshold.baseline_seq }
+}
+
+pub fn Tally.is_complete(self) -> Bool { @through == series.last_seq }
+
+// Goes on through up to `count` more readings.
+pub fn Tally.advance(edit self, readings: Readings, gauge: Str, count: series.PageSize) {
+  page = series.page_of(readings, gauge, @through + 1, series.last_seq, count)
+  for ((_, seq), reading) in page { @add(seq, reading) }
+  @through = if page.size < count { series.last_seq } else { page[count - 1].0.1 }
+}
+
+// `stored` has the numbers that an upload has just added to `readings`. Those past `through` are
+// left for `advance` to find.
+pub fn Tally.add_stored(edit self, readings: Readings, gauge: Str, stored: [Int]) {
+  for seq in stored {
+    if @threshold.baseline_seq < seq <= @through {
+      @add(seq, readings.get((gauge, seq)) else panic("it has just been stored"))
+    }
+  }
+}
 
 // Each reading has to be added once, in any order.
-fn Tally.add(edit self, threshold: Threshold, seq: Int, reading: Reading) {
-  if seq <= threshold.baseline_seq { return }
-  if threshold.growth_of(reading) >= threshold.limit_mm.units { @breaches += 1 }
+fn Tally.add(edit self, seq: Int, reading: Reading) {
+  if @threshold.growth_of(reading) >= @threshold.limit_mm.units { @breaches += 1 }
 
   is_peak = match @peak {
     none => true
@@ -32,32 +53,9 @@ fn Tally.add(edit self, threshold: Threshold, seq: Int, reading: Reading) {
   if is_peak { @peak = Peak { seq, reading } }
 }
 
-// This reads the whole series after the baseline, which takes seconds on a full gauge.
-pub fn tally_of(readings: Readings, gauge: Str, threshold: Threshold) -> Tally {
-  var tally = Tally {}
-  for row in readings.all().under(gauge).after((gauge, threshold.baseline_seq)) {
-    tally.add(threshold, row.key().1, row.value())
-  }
-
-  tally
-}
-
-// `stored` has the numbers that an upload has just added to `readings`.
-pub fn Tally.add_stored(
-  edit self,
-  threshold: Threshold,
-  readings: Readings,
-  gauge: Str,
-  stored: [Int],
-) {
-  for seq in stored {
-    @add(threshold, seq, readings.get((gauge, seq)) else panic("it has just been stored"))
-  }
-}
-
+// Its tally is complete, and is stored so that a status needn't read the series.
 pub data Watch {
   number: Size,
-  threshold: Threshold,
   silent_after_s: Silence,
   set_at: Moment,
   tally: Tally,
