@@ -49,6 +49,7 @@ the batch. A replacement logger has to count on from its gauge's last number.
 | `GET /gauges/:gauge/status` | engineer, admin | The gauge's status |
 | `PUT /gauges/:gauge/watch` | engineer, admin | Sets `{baseline_seq, limit_mm, silent_after_s}`, unless the gauge is in alarm |
 | `DELETE /gauges/:gauge/watch` | engineer, admin | Removes the watch, unless the gauge is in alarm |
+| `POST /gauges/:gauge/sign-off` | engineer, admin | Signs off `{watch, breaches, note}` |
 | `GET /gauges` | engineer, admin | 200 gauges. Pass its `next` as `?from=` for more |
 | `POST /gauges` | admin | Registers `{name, bridge, logger}` |
 | `PUT /gauges/:gauge` | admin | Changes `{bridge, logger}` |

@@ -1,4 +1,4 @@
-// The routes by which engineers set and remove watches.
+// The routes by which engineers set and remove watches, and sign off their breaches.
 import error
 import json { Json }
 import semaphore
@@ -11,10 +11,11 @@ import ./series { Seq }
 import ./state { database, State }
 import ./statuses { status_of }
 import ./uploads { Quota }
-import ./watches { Limit, Silence, Tally, Threshold, Watch }
+import ./watches { Limit, Note, SignOff, Silence, Tally, Threshold, Watch }
 
 pub fn add_routes(edit router: http.Router<Text>) {
   router.write("DELETE /gauges/:gauge/watch", delete_watch)
+  router.write("POST /gauges/:gauge/sign-off", post_sign_off)
 
   // A full gauge takes seconds to read, and others may be ahead of it.
   router.with(http.Options { time_limit: 5m }, group => {
@@ -104,4 +105,30 @@ fn delete_watch(caller: SignedIn<Text>, request: Request, gauge: Str) -> Respons
 
 fn in_alarm() -> error.Error {
   error.conflict("the watch's breaches have to be signed off first", code: "in_alarm")
+}
+
+// The watch's number and its count of breaches, as the engineer saw them.
+data Seen is Json { watch: Int, breaches: Count, note: Note }
+type Count = Int where it >= 0
+
+fn post_sign_off(caller: SignedIn<Text>, request: Request, gauge: Str, seen: Seen) -> Response {
+  database.write(request, caller, (state, tx) => {
+    author = tx.members.get(tx.user_id) else panic("the store has just checked the caller")
+    sign_off(edit state, gauge, seen, author.name, tx.now)
+    http.json_of(200, status_of(state, gauge, tx.now))
+  })
+}
+
+fn sign_off(edit state: State, gauge: Str, seen: Seen, author: Str, now: Moment) {
+  if not state.gauges.has(gauge) { fail error.not_found() }
+  watch = state.watches.get(gauge) else fail stale()
+  if seen.watch != watch.number or seen.breaches > watch.tally.breaches { fail stale() }
+  if seen.breaches <= watch.signed_off { return }
+
+  state.watches.put(gauge, Watch { ..watch, signed_off: seen.breaches })
+  state.last_sign_offs.put(gauge, SignOff { by: author, at: now, note: seen.note })
+}
+
+fn stale() -> error.Error {
+  error.conflict("the gauge has no such watch, or it has fewer breaches", code: "stale")
 }

@@ -5,8 +5,8 @@ import server/request_search
 import server/scenarios { TestClient, anonymous }
 import server/two_worlds
 import ./scenes {
-  enroll, fit_gauge, new_key, register_gauge, send_batch, set_watch, signed_in, start_with_admin,
-  id_of, with_key, with_server,
+  enroll, fit_gauge, new_key, register_gauge, send_batch, send_sign_off, set_watch, signed_in,
+  start_with_admin, id_of, with_key, with_server,
 }
 
 with scenarios
@@ -30,7 +30,8 @@ fn set_up_logger(name: Str) -> Customer {
   engineer = scenarios.as_user("{name}-engineer").with_login(changed)
   logger = with_key(name, fit_gauge(admin, "{name}-gauge", name))
   expect send_batch(logger, "{name}-gauge", [(1, "0.41"), (2, "0.42")]).status() == 200
-  expect set_watch(engineer, "{name}-gauge", 1, "0.2").status() == 200
+  expect set_watch(engineer, "{name}-gauge", 1, "0.01").status() == 200
+  expect send_sign_off(engineer, "{name}-gauge", 1, 1).status() == 200
 
   // A replay of this set-up can only follow an id that's in one of its replies.
   retired_id = id_of("{name}-retired")
@@ -48,12 +49,13 @@ fn set_up_logger(name: Str) -> Customer {
       "/gauges/:gauge/readings.csv",
       "/gauges/:gauge/status",
       "/gauges/:gauge/watch",
+      "/gauges/:gauge/sign-off",
       "/password",
       "/logout",
     ],
     refused: [
       (logger, "/* except /gauges/:gauge/readings /login /healthz"),
-      (engineer, "POST PUT DELETE /gauges/* except /gauges/:gauge/watch"),
+      (engineer, "POST PUT DELETE /gauges/* except /gauges/:gauge/watch /gauges/:gauge/sign-off"),
       (engineer, "/loggers/*"),
       (engineer, "/engineers/*"),
       (engineer, "/admins/*"),
@@ -75,6 +77,7 @@ test "no sequence of requests breaks a rule" (seed: request_search.Seed) {
 fn try_staff_writes(outsider: TestClient) {
   _ = outsider.delete("/admins/{id_of("admin")}")
   _ = set_watch(outsider, "pier-1", 1, "0.2")
+  _ = send_sign_off(outsider, "pier-1", 1, 0)
   _ = outsider.delete("/gauges/pier-1/watch")
 }
 

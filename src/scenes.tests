@@ -118,3 +118,14 @@ pub fn set_watch(
 pub fn is_conflict(reply: Reply, code: Str) -> Bool {
   reply.status() == 409 and reply.text_at("error") == code
 }
+
+pub fn send_sign_off(
+  person: TestClient,
+  gauge: Str,
+  watch: Int,
+  breaches: Int,
+  note: Str = "Seen",
+) -> Reply {
+  seen = json.object().put("watch", watch).put("breaches", breaches).put("note", note)
+  person.post("/gauges/{gauge}/sign-off", seen.finish())
+}

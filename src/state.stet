@@ -2,7 +2,7 @@
 import server/saved_state { Tx }
 import server/store
 import ./series
-import ./watches { Tally, Watch }
+import ./watches { SignOff, Tally, Watch }
 
 const name_letters = ascii_set_where(c => c is 'a'..='z' | 'A'..='Z' | '0'..='9' | '-' | '_')
 
@@ -31,6 +31,8 @@ pub type State {
   pub watches: store.Table<Text, Watch> = store.Table(),
   pub watches_set: store.Table<Text, Size> = store.Table(),
 
+  pub last_sign_offs: store.Table<Text, SignOff> = store.Table(),
+
   // The tally so far for a watch that's being set, by gauge.
   pub draft_tallies: store.Table<Text, Tally, store.Unsaved> = store.Table(),
 }
@@ -54,6 +56,7 @@ pub State is saved_state.Stored {
       last_stored_at: _,
       watches: _,
       watches_set: _,
+      last_sign_offs: _,
       draft_tallies: _,
     } = after
 

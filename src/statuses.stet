@@ -7,7 +7,7 @@ import server/http { Request, SignedIn }
 import server/verbs { Verbs }
 import ./series { Reading }
 import ./state { database, State }
-import ./watches { Watch }
+import ./watches { SignOff, Watch }
 
 pub fn add_routes(edit router: http.Router<Text>) { router.read("GET /gauges/:gauge/status", show) }
 
@@ -21,6 +21,7 @@ pub data Status {
   watch: WatchView?,
   alarm: Bool,
   silent: Bool,
+  last_sign_off: SignOff?,
 }
 
 pub Status is Json { writes_null = true }
@@ -61,6 +62,7 @@ pub fn status_of(state: State, name: Str, now: Moment) -> Status {
     watch: watch.map(set => watch_view(set, ends?.latest else panic("a baseline is stored"))),
     alarm: is_in_alarm(state, name),
     silent: is_silent(state, name, now),
+    last_sign_off: state.last_sign_offs.get(name),
   }
 }
 

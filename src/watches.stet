@@ -1,4 +1,5 @@
 // A watch on a gauge, which keeps count of the readings that have grown past its limit.
+import json { Json }
 import ./series { Millimeters, Reading, Readings, Seq }
 
 pub type Limit = Millimeters where it > 0
@@ -67,3 +68,8 @@ pub fn Watch.is_in_alarm(self) -> Bool { @tally.breaches > @signed_off }
 pub fn Watch.is_silent(self, last_stored_at: Moment?, now: Moment) -> Bool {
   now - (last_stored_at else @set_at) >= Duration.from_seconds(@silent_after_s)
 }
+
+pub type Note = Text where not it.is_blank() and it.size <= 500, "must be 1 to 500 bytes of text"
+
+// `by` is a name and not an id, so that it outlasts the account.
+pub data SignOff is Json { by: Text, at: Moment, note: Note }
