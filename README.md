@@ -47,6 +47,7 @@ the batch. A replacement logger has to count on from its gauge's last number.
 | `POST /gauges/:gauge/readings` | its logger | Merges a batch of up to 5,000 readings and 1 MiB |
 | `GET /gauges/:gauge/readings.csv` | engineer, admin | The series. `?from=` and `?through=` narrow it by number |
 | `GET /gauges/:gauge/status` | engineer, admin | The gauge's status |
+| `GET /statuses` | engineer, admin | 200 statuses, paged like `GET /gauges`. `?bridge=` and `?attention=true` filter them |
 | `PUT /gauges/:gauge/watch` | engineer, admin | Sets `{baseline_seq, limit_mm, silent_after_s}`, unless the gauge is in alarm |
 | `DELETE /gauges/:gauge/watch` | engineer, admin | Removes the watch, unless the gauge is in alarm |
 | `POST /gauges/:gauge/sign-off` | engineer, admin | Signs off `{watch, breaches, note}` |

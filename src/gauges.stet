@@ -15,7 +15,7 @@ data GaugeView is Json { name: Text, bridge: Text, logger: Text }
 data GaugePage { gauges: List<GaugeView>, next: Text? }
 GaugePage is Json { writes_null = true }
 
-const page_size = 200
+pub const page_size = 200
 
 // `from` is the `next` of the page before.
 data Wanted is http.Query { from: Text = "" }

@@ -50,6 +50,7 @@ fn set_up_logger(name: Str) -> Customer {
       "/gauges/:gauge/status",
       "/gauges/:gauge/watch",
       "/gauges/:gauge/sign-off",
+      "/statuses",
       "/password",
       "/logout",
     ],

@@ -129,3 +129,8 @@ pub fn send_sign_off(
   seen = json.object().put("watch", watch).put("breaches", breaches).put("note", note)
   person.post("/gauges/{gauge}/sign-off", seen.finish())
 }
+
+// The names on one page of statuses.
+pub fn names_in(page: Reply) -> List<Text> {
+  List.filled_by(page.int_at("statuses.size"), i => page.text_at("statuses.{i}.name"))
+}

@@ -5,11 +5,15 @@ import json { Json }
 import time
 import server/http { Request, SignedIn }
 import server/verbs { Verbs }
+import ./gauges
 import ./series { Reading }
 import ./state { database, State }
 import ./watches { SignOff, Watch }
 
-pub fn add_routes(edit router: http.Router<Text>) { router.read("GET /gauges/:gauge/status", show) }
+pub fn add_routes(edit router: http.Router<Text>) {
+  router.read("GET /gauges/:gauge/status", show)
+  router.read("GET /statuses", list)
+}
 
 pub data Status {
   name: Text,
@@ -46,6 +50,26 @@ fn show(_: SignedIn<Text>, request: Request, gauge: Str) -> Status {
   database.read(request, state => status_of(state, gauge, now))
 }
 
+// `from` is the `next` of the page before.
+data Wanted is http.Query { from: Text = "", bridge: Text?, attention: Bool = false }
+
+data StatusPage { statuses: List<Status>, next: Text? }
+StatusPage is Json { writes_null = true }
+
+// The filters read only what's in memory, so a gauge that's left out costs no read of the disk.
+fn list(_: SignedIn<Text>, request: Request, wanted: Wanted) -> StatusPage {
+  now = Clock.now()
+  database.read(request, state => {
+    page = state.gauges.all().page<Status>(wanted.from, gauges.page_size, (name, gauge) => {
+      if wanted.bridge is some(bridge) and gauge.bridge != bridge { return none }
+      if wanted.attention and not needs_attention(state, name, now) { return none }
+      status_of(state, name, now)
+    })
+
+    StatusPage { statuses: page.items, next: page.next }
+  })
+}
+
 // This reads only the two ends of the series, and the store counts rows without visiting them.
 pub fn status_of(state: State, name: Str, now: Moment) -> Status {
   gauge = error.found(state.gauges.get(name))
@@ -64,6 +88,10 @@ pub fn status_of(state: State, name: Str, now: Moment) -> Status {
     silent: is_silent(state, name, now),
     last_sign_off: state.last_sign_offs.get(name),
   }
+}
+
+fn needs_attention(state: State, gauge: Str, now: Moment) -> Bool {
+  is_in_alarm(state, gauge) or is_silent(state, gauge, now)
 }
 
 fn is_in_alarm(state: State, gauge: Str) -> Bool {

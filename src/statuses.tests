@@ -1,6 +1,7 @@
 import server/scenarios { TestClient, power_loss, start, wait }
 import ./scenes {
-  batch_of, fit_gauge, send_batch, signed_in, status_seen_by, with_key, with_quota, with_server,
+  batch_of, fit_gauge, names_in, new_key, register_gauge, send_batch, send_sign_off, set_watch,
+  signed_in, status_seen_by, with_key, with_quota, with_server,
 }
 
 with scenarios
@@ -67,5 +68,56 @@ test "only an upload that stores a reading moves last_stored_at, which outlasts 
 
     _ = send_batch(north, "pier-1", [(1, "0.4")])
     expect status_seen_by(admin, "pier-1").text_at("last_stored_at").starts_with("2027-03-01T10:0")
+  })
+}
+
+test "a bridge has to match exactly, and a filter that's off keeps every gauge" {
+  with_server(() => {
+    admin = signed_in("admin")
+    _ = register_gauge(admin, "pier-1", "north")
+    for query in ["", "bridge=Mill%20Lane", "bridge=Mill+Lane", "bridge=", "attention=false"] {
+      expect admin.get("/statuses?{query}").body
+        == "\{\"statuses\":[{status_seen_by(admin, "pier-1").body}],\"next\":null}"
+    }
+
+    for query in ["bridge=Mill", "bridge=mill%20lane", "bridge=Mill%20Lane%20", "attention=true"] {
+      expect admin.get("/statuses?{query}").body == `{"statuses":[],"next":null}`
+    }
+
+    expect admin.get("/statuses?attention=soon").status() == 400
+  })
+}
+
+test "filters apply before paging, and a page has 200 statuses even if their notes are long" {
+  set_time_limit(120s)
+  with_server(() => {
+    admin = signed_in("admin")
+    north = with_key("north", new_key(admin, "north"))
+    names = List.filled_by(204, i => "g{i.zero_pad(3)}".pad_end(64, 'x'))
+    for name in names { _ = register_gauge(admin, name, "north") }
+
+    // All but the first and the last are in alarm, and one of those is on another bridge.
+    for name in names[1..203] {
+      _ = send_batch(north, name, [(1, "0"), (2, "1"), (3, "1")])
+      _ = set_watch(admin, name, 1, "1")
+      _ = send_sign_off(admin, name, 1, 1, "x".repeat(500))
+    }
+
+    _ = admin.put("/gauges/{names[1]}", `{"bridge":"Old Ford","logger":"north"}`)
+    for (query, wanted) in [
+      ("", names[..]),
+      ("attention=true", names[1..203]),
+      ("attention=true&bridge=Mill+Lane", names[2..203]),
+    ] {
+      first = admin.get("/statuses?{query}")
+      second = admin.get("/statuses?{query}&from={first.text_at("next")}")
+      expect names_in(first) == wanted[..200] and names_in(second) == wanted[200..]
+      expect second.json_at("next") == "null"
+    }
+
+    // A page that takes the last match is the last, though other gauges follow.
+    _ = send_sign_off(admin, names[2], 1, 2)
+    only = admin.get("/statuses?attention=true&bridge=Mill+Lane")
+    expect names_in(only) == names[3..203] and only.json_at("next") == "null"
   })
 }
