@@ -1,7 +1,8 @@
-import server/scenarios { TestClient, wait }
+import time
+import server/scenarios { TestClient, power_loss, start, wait }
 import ./scenes {
-  enroll, fit_gauge, id_of, is_conflict, send_batch, send_sign_off, set_watch, signed_in,
-  status_seen_by, with_key, with_quota,
+  enroll, fit_gauge, id_of, is_conflict, send_batch, send_sign_off, series_seen_by, set_watch,
+  signed_in, status_seen_by, with_key, with_quota,
 }
 
 with scenarios
@@ -198,4 +199,77 @@ test "a breach that races with a sign-off or a removal is never hidden by it" {
     expect removal == if after_upload.json_at("watch") == "null" { 204 } else { 409 }
     expect status_seen_by(eve, "pier-1").json_at("alarm") == "{removal == 409}"
   })
+}
+
+// These two run many times, with a crash, a power cut, a full disk or a failed sync at each write.
+test "whatever fails, an acknowledged breach is in alarm, and an acknowledged sign-off is kept" {
+  set_time_limit(120s)
+  with_gauge((eve, north) => {
+    _ = send_batch(north, "pier-1", [(3, "0.6")])
+    _ = set_watch(eve, "pier-1", 1, "0.2")
+    (upload, signed) = simulate(() => {
+      tasks.all(
+        () => send_batch(north, "pier-1", [(2, "0.6")]),
+        () => send_sign_off(eve, "pier-1", 1, 1),
+      )
+    })
+
+    power_loss()
+    start([])
+    status = status_seen_by(eve, "pier-1")
+    expect status.int_at("watch.breaches") == series_seen_by(eve, "pier-1").size - 1
+    expect (status.int_at("watch.signed_off") == 1) == (status.json_at("last_sign_off") != "null")
+    if upload.end is :status(200) { expect status.json_at("alarm") == "true" }
+    if signed.end is :status(200) { expect status.int_at("watch.signed_off") == 1 }
+  })
+}
+
+test "whatever fails while a watch is being set, it counts just the breaches in the sheet" {
+  set_time_limit(120s)
+  with_gauge((eve, north) => {
+    _ = send_batch(north, "pier-1", List.filled_by(12, i => (10 * i + 10, "0.6")))
+    (first_try, _) = simulate(() => {
+      tasks.all(
+        () => set_watch(eve, "pier-1", 1, "0.2"),
+        () => send_batch(north, "pier-1", [(5, "0.7")]),
+      )
+    })
+
+    // A second try goes on from any draft that the first one left.
+    if status_seen_by(eve, "pier-1").json_at("watch") == "null" {
+      expect first_try.end is not :status(200)
+        and set_watch(eve, "pier-1", 1, "0.2").status() == 200
+    }
+
+    status = status_seen_by(eve, "pier-1")
+    expect status.int_at("watch.breaches") == series_seen_by(eve, "pier-1").size - 1
+    power_loss()
+    start([])
+    expect status_seen_by(eve, "pier-1").body == status.body
+  })
+}
+
+test "a series from an older release is counted, and its silence is timed from its watch" {
+  var older = State {}
+  older.gauges.put("pier-1", state.Gauge { bridge: "Mill Lane", logger: "north" })
+  for seq in [1, 2, 4] {
+    taken_at = time.Timestamp.of(Moment.epoch())
+    older.readings.put(("pier-1", seq), series.Reading {
+      taken_at,
+      width_mm: series.Millimeters(seq),
+    })
+  }
+
+  set_at = Moment.from_seconds(1_000_000)
+  start_watch(
+    edit older,
+    "pier-1",
+    Terms { baseline_seq: 1, limit_mm: 1, silent_after_s: 60 },
+    1,
+    set_at,
+  )
+  status = status_of(older, "pier-1", set_at + 59s)
+  expect status.readings == 3 and status.missing == 1 and status.last_stored_at is none
+  expect status.watch?.breaches == 2 and not status.silent
+  expect status_of(older, "pier-1", set_at + 60s).silent
 }
