@@ -54,9 +54,9 @@ pub State is saved_state.Stored {
       logger_keys,
       readings,
       last_stored_at: _,
-      watches: _,
+      watches,
       watches_set: _,
-      last_sign_offs: _,
+      last_sign_offs,
       draft_tallies: _,
     } = after
 
@@ -83,6 +83,29 @@ pub State is saved_state.Stored {
     kept_only_own_gauges =
       tx.keeps_rule("only a gauge's own logger can add readings to it", only_own_gauges)
     proved require kept_only_own_gauges
+
+    alarms_stay = watches.all_changes(before.watches, (_, old_watch, new_watch) => {
+      was = old_watch else return true
+      not was.is_in_alarm() or (new_watch is some(watch) and watch.carries_on_from(was))
+    })
+
+    kept_alarms_stay = tx.keeps_rule("a watch in alarm stays, and loses no breach", alarms_stay)
+    proved require kept_alarms_stay
+
+    // Nobody can sign off a breach in the change that finds it, or ahead of time.
+    only_seen = watches.all_changes(before.watches, (gauge, old_watch, new_watch) => {
+      watch = new_watch else return true
+      if watch.signed_off == 0 { return true }
+
+      was = old_watch else return false
+      is_recorded = last_sign_offs.get(gauge)?.at == tx.now
+      watch.carries_on_from(was)
+        and watch.signed_off <= if is_recorded { was.tally.breaches } else { was.signed_off }
+    })
+
+    kept_only_seen =
+      tx.keeps_rule("only a recorded sign-off clears breaches, and only earlier ones", only_seen)
+    proved require kept_only_seen
   }
 }
 

@@ -6,14 +6,21 @@ fn reading(width_mm: series.Millimeters) -> series.Reading {
   series.Reading { taken_at: time.Timestamp.of(Moment.epoch()), width_mm }
 }
 
+fn watch(number: Size, breaches: Size, signed_off: Size, limit_mm: watches.Limit = 1) -> Watch {
+  threshold = watches.Threshold { baseline_seq: 1, baseline_mm: 0.41, limit_mm }
+  tally = Tally { threshold, through: series.last_seq, breaches }
+  Watch { number, silent_after_s: 60, set_at: Moment.epoch(), tally, signed_off }
+}
+
 // Returns whether the rules let this caller make this edit. At the start, pier-1 is north's gauge
-// and has one reading.
+// and has one reading, and its watch is in alarm.
 fn is_allowed(caller_id: Str, role: Int = 0, make_edit: fn(edit State)) -> Bool {
   var before = State {}
   before.gauges.put("pier-1", Gauge { bridge: "Mill Lane", logger: "north" })
   before.logger_keys.put("north", "n")
   before.logger_keys.put("south", "s")
   before.readings.put(("pier-1", 1), reading(0.41))
+  before.watches.put("pier-1", watch(1, breaches: 2, signed_off: 1))
 
   var after = copy before, tx = saved_state.fake_tx(caller_id, Moment.epoch(), role)
   make_edit(edit after)
@@ -62,4 +69,30 @@ test "not even an admin can add, change or remove a reading" {
 
 test "not even an admin can remove a gauge" {
   expect not is_allowed("ann", admin_role, state => state.gauges.remove("pier-1"))
+}
+
+test "not even an admin can remove or replace a watch in alarm, or take a breach from it" {
+  expect not is_allowed("ann", admin_role, state => state.watches.remove("pier-1"))
+  for other in [watch(2, 2, 0), watch(1, 2, 0, limit_mm: 9), watch(1, 1, 0)] {
+    expect not is_allowed("ann", admin_role, state => state.watches.put("pier-1", other))
+  }
+
+  expect is_allowed("key:n", state => state.watches.put("pier-1", watch(1, 3, 1)))
+}
+
+fn may_sign_off(gauge: Str, signed: Watch, at: Moment? = Moment.epoch()) -> Bool {
+  is_allowed("ann", state => {
+    state.watches.put(gauge, signed)
+    if at is some(time) {
+      state.last_sign_offs.put(gauge, SignOff { by: "ann", at: time, note: "Seen" })
+    }
+  })
+}
+
+test "a sign-off has to be recorded, and can only clear breaches that were already there" {
+  expect may_sign_off("pier-1", watch(1, 2, 2))
+  expect not may_sign_off("pier-1", watch(1, 2, 2), at: none)
+  expect not may_sign_off("pier-1", watch(1, 2, 2), at: Moment.epoch() - 1h)
+  expect not may_sign_off("pier-1", watch(1, 3, 3))
+  expect not may_sign_off("pier-2", watch(1, 1, 1))
 }

@@ -61,9 +61,16 @@ pub data Watch {
   set_at: Moment,
   tally: Tally,
   signed_off: Size = 0,
-}
+} where signed_off <= tally.breaches
 
 pub fn Watch.is_in_alarm(self) -> Bool { @tally.breaches > @signed_off }
+
+// Returns whether this is the same watch as `earlier`, with at least its breaches.
+pub fn Watch.carries_on_from(self, earlier: Watch) -> Bool {
+  @number == earlier.number
+    and @tally.threshold == earlier.tally.threshold
+    and @tally.breaches >= earlier.tally.breaches
+}
 
 pub fn Watch.is_silent(self, last_stored_at: Moment?, now: Moment) -> Bool {
   now - (last_stored_at else @set_at) >= Duration.from_seconds(@silent_after_s)
