@@ -26,23 +26,68 @@ pub fn Tally.is_complete(self) -> Bool { @through == series.last_seq }
 
 // Goes on through up to `count` more readings.
 pub fn Tally.advance(edit self, readings: Readings, gauge: Str, count: series.PageSize) {
+  claim if (old self).is_true_of(readings, gauge) { @is_true_of(readings, gauge) }
+  claim @threshold == old @threshold
+
+  spec was_true = @is_true_of(readings, gauge)
+  spec start = self
   page = series.page_of(readings, gauge, @through + 1, series.last_seq, count)
-  for ((_, seq), reading) in page { @add(seq, reading) }
   @through = if page.size < count { series.last_seq } else { page[count - 1].0.1 }
+
+  spec numbers = page.map(row => row.0.1)
+  prove is_distinct(numbers)
+  prove if was_true { @lacks_only(numbers, readings, gauge) } by {
+    widening(start, self, numbers, readings, gauge)
+  }
+
+  for i, ((_, seq), reading) in page {
+    invariant @threshold == start.threshold
+      and @through == (if page.size < count { series.last_seq } else { page[count - 1].0.1 })
+    invariant if was_true { @lacks_only(numbers[i..], readings, gauge) }
+
+    spec before = self
+    @add(seq, reading)
+    prove if was_true { @lacks_only(numbers[i + 1..], readings, gauge) } by {
+      adding(before, self, numbers, i, reading, readings, gauge)
+    }
+  }
 }
 
 // `stored` has the numbers that an upload has just added to `readings`. Those past `through` are
 // left for `advance` to find.
 pub fn Tally.add_stored(edit self, readings: Readings, gauge: Str, stored: [Int]) {
-  for seq in stored {
+  claim if is_distinct(stored) and (old self).lacks_only(stored, readings, gauge) {
+    @is_true_of(readings, gauge)
+  }
+
+  claim @threshold == old @threshold and @through == old @through and @breaches >= old @breaches
+
+  spec was_true = is_distinct(stored) and @lacks_only(stored, readings, gauge)
+  for i, seq in stored {
+    invariant @threshold == old @threshold
+      and @through == old @through
+      and @breaches >= old @breaches
+    invariant if was_true { @lacks_only(stored[i..], readings, gauge) }
+
+    spec before = self
     if @threshold.baseline_seq < seq <= @through {
-      @add(seq, readings.get((gauge, seq)) else panic("it has just been stored"))
+      reading = readings.get((gauge, seq)) else panic("it has just been stored")
+      @add(seq, reading)
+      prove if was_true { @lacks_only(stored[i + 1..], readings, gauge) } by {
+        adding(before, self, stored, i, reading, readings, gauge)
+      }
+    } else {
+      prove if was_true { @lacks_only(stored[i + 1..], readings, gauge) } by {
+        skipping(self, stored, i, readings, gauge)
+      }
     }
   }
 }
 
 // Each reading has to be added once, in any order.
 fn Tally.add(edit self, seq: Int, reading: Reading) {
+  claim @follows(old self, seq, reading)
+
   if @threshold.growth_of(reading) >= @threshold.limit_mm.units { @breaches += 1 }
 
   is_peak = match @peak {
@@ -80,3 +125,121 @@ pub type Note = Text where not it.is_blank() and it.size <= 500, "must be 1 to 5
 
 // `by` is a name and not an id, so that it outlasts the account.
 pub data SignOff is Json { by: Text, at: Moment, note: Note }
+
+// Whether this tally says just what the gauge's stored readings do. It's about them alone, and so
+// can't depend on how they arrived.
+pub spec fn Tally.is_true_of(self, readings: Readings, gauge: Str) -> Bool {
+  @lacks_only([], readings, gauge)
+}
+
+// The same, but as if the readings with `pending` numbers hadn't been stored.
+pub spec fn Tally.lacks_only(self, pending: [Int], readings: Readings, gauge: Str) -> Bool {
+  baseline = @threshold.baseline_seq
+  has_baseline = readings.row((gauge, baseline)) is some(reading)
+    and reading.width_mm == @threshold.baseline_mm
+    and baseline <= @through
+
+  counts_breaches = @breaches == range_list(baseline + 1, @through + 1).count(seq => {
+    not pending.has(seq) and @threshold.is_breach(readings.row((gauge, seq)))
+  })
+
+  peak_is_stored = if @peak is some(peak) {
+    baseline < peak.seq <= @through and readings.row((gauge, peak.seq)) == some(peak.reading)
+  }
+
+  // No reading is wider than the peak, or as wide with a lower number.
+  peak_is_widest = every seq: Int {
+    if baseline < seq <= @through
+        and not pending.has(seq)
+        and readings.row((gauge, seq)) is some(other) {
+      @peak is some(peak) and peak.is_at_least(seq, other)
+    }
+  }
+
+  has_baseline and counts_breaches and peak_is_stored and peak_is_widest
+}
+
+pub spec fn Threshold.is_breach(self, row: Reading?) -> Bool {
+  row is some(reading) and reading.width_mm.units - @baseline_mm.units >= @limit_mm.units
+}
+
+spec fn Peak.is_at_least(self, seq: Int, other: Reading) -> Bool {
+  @reading.width_mm > other.width_mm or (@reading.width_mm == other.width_mm and @seq <= seq)
+}
+
+pub spec fn is_distinct(numbers: [Int]) -> Bool {
+  every i in 0..numbers.size, j in 0..i { numbers[j] != numbers[i] }
+}
+
+// Whether this is `before` with one more reading.
+spec fn Tally.follows(self, before: Tally, seq: Int, reading: Reading) -> Bool {
+  keeps_peak = before.peak is some(peak) and peak.is_at_least(seq, reading)
+  @threshold == before.threshold
+    and @through == before.through
+    and @breaches == before.breaches + Int(@threshold.is_breach(reading))
+    and if keeps_peak {
+      @peak == before.peak
+    } else {
+      @peak is some(new) and new.seq == seq and new.reading == reading
+    }
+}
+
+proof fn adding(
+  before: Tally,
+  after: Tally,
+  numbers: [Int],
+  i: Int,
+  reading: Reading,
+  readings: Readings,
+  gauge: Str,
+) {
+  require 0 <= i < numbers.size, is_distinct(numbers)
+  require before.threshold.baseline_seq < numbers[i] <= before.through
+  require readings.row((gauge, numbers[i])) == some(reading)
+  require before.lacks_only(numbers[i..], readings, gauge),
+    after.follows(before, numbers[i], reading)
+  claim after.lacks_only(numbers[i + 1..], readings, gauge)
+
+  first = before.threshold.baseline_seq + 1
+  count_differs_at(
+    range_list(first, before.through + 1),
+    numbers[i] - first,
+    seq => not numbers[i..].has(seq) and before.threshold.is_breach(readings.row((gauge, seq))),
+    seq => not numbers[i + 1..].has(seq) and before.threshold.is_breach(readings.row((gauge, seq))),
+  )
+}
+
+proof fn skipping(tally: Tally, numbers: [Int], i: Int, readings: Readings, gauge: Str) {
+  require 0 <= i < numbers.size, not tally.threshold.baseline_seq < numbers[i] <= tally.through
+  require tally.lacks_only(numbers[i..], readings, gauge)
+  claim tally.lacks_only(numbers[i + 1..], readings, gauge)
+}
+
+proof fn widening(before: Tally, after: Tally, numbers: [Int], readings: Readings, gauge: Str) {
+  require before.is_true_of(readings, gauge), after == Tally { ..before, through: after.through }
+  require before.through <= after.through
+  require every seq in numbers { seq > before.through }
+  require every seq: Int {
+    if before.through < seq <= after.through and readings.row((gauge, seq)) is not none {
+      numbers.has(seq)
+    }
+  }
+
+  claim after.lacks_only(numbers, readings, gauge)
+
+  range_list_join(before.threshold.baseline_seq + 1, before.through + 1, after.through + 1)
+}
+
+// A tally that was true before a merge lacks only the readings that it stored.
+pub proof fn storing(tally: Tally, stored: [Int], before: Readings, after: Readings, gauge: Str) {
+  require tally.is_true_of(before, gauge)
+  require every seq: Int {
+    if stored.has(seq) {
+      before.row((gauge, seq)) is none
+    } else {
+      after.row((gauge, seq)) == before.row((gauge, seq))
+    }
+  }
+
+  claim tally.lacks_only(stored, after, gauge)
+}
