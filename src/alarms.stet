@@ -63,10 +63,27 @@ fn draft(edit state: State, gauge: Str, terms: Terms, count: series.PageSize) ->
 }
 
 fn start_watch(edit state: State, gauge: Str, terms: Terms, count: series.PageSize, now: Moment) {
+  // It's set on the terms that were asked for, under the next number.
+  claim if succeeds {
+    state.watches.row(gauge) is some(watch)
+      and watch.tally.threshold.baseline_seq == terms.baseline_seq
+      and watch.tally.threshold.limit_mm == terms.limit_mm
+      and watch.silent_after_s == terms.silent_after_s
+      and watch.number == ((old state).watches_set.row(gauge) else 0) + 1
+      and watch.signed_off == 0
+  }
+
   var tally = tally_so_far(state, gauge, terms)
+  spec threshold = tally.threshold
 
   // The draft is complete, unless what stood in its way has only just gone.
-  while not tally.is_complete() { tally.advance(state.readings, gauge, count) }
+  while not tally.is_complete() {
+    invariant tally.threshold == threshold
+    invariant if state.is_valid() { tally.is_true_of(state.readings, gauge) }
+
+    tally.advance(state.readings, gauge, count)
+  }
+
   state.draft_tallies.remove(gauge)
 
   number = (state.watches_set.get(gauge) else 0) + 1

@@ -106,7 +106,41 @@ pub State is saved_state.Stored {
     kept_only_seen =
       tx.keeps_rule("only a recorded sign-off clears breaches, and only earlier ones", only_seen)
     proved require kept_only_seen
+
+    // To check this as the server runs would be to read whole series, so it's only proved.
+    if not tx.skips_proof {
+      proved require if before.is_valid() { after.is_valid() }
+    }
   }
+}
+
+// Every watch agrees with all of its gauge's readings, and has the last number that was given out.
+// Every draft agrees with the readings that it has reached.
+pub spec fn State.is_valid(self) -> Bool {
+  watches_agree = every gauge: Text {
+    if @watches.row(gauge) is some(watch) {
+      watch.tally.through == series.last_seq
+        and watch.tally.is_true_of(@readings, gauge)
+        and @watches_set.row(gauge) == some(watch.number)
+    }
+  }
+
+  drafts_agree = every gauge: Text {
+    if @draft_tallies.row(gauge) is some(tally) { tally.is_true_of(@readings, gauge) }
+  }
+
+  watches_agree and drafts_agree
+}
+
+// That covers a new server, and the data of a release from before watches.
+pub proof fn is_valid_without_watches(state: State) {
+  require identical(state, State {
+    ..state,
+    watches: State {}.watches,
+    draft_tallies: State {}.draft_tallies,
+  })
+
+  claim state.is_valid()
 }
 
 // Returns whether the caller signed in with the current key of this gauge's logger.

@@ -10,6 +10,7 @@ import server/verbs { Verbs }
 import ./entries { Entry, Rejection, good_readings }
 import ./series { Merged, Sent }
 import ./state { database, State }
+import ./watches
 
 pub fn add_routes(edit router: http.Router<Text>) {
   // A busy server skips a queued write whose client has left, and it can't tell that from a
@@ -140,6 +141,18 @@ fn accept(
     }
   }
 
+  claim if succeeds and (old state).is_valid() { state.is_valid() }
+
+  // A breach that's acknowledged as stored leaves its gauge in alarm, whatever had been signed off.
+  claim if succeeds and (old state).is_valid() and (old state).watches.row(gauge) is some(was) {
+    threshold = was.tally.threshold
+    every seq in result.merged.value.stored {
+      if seq > threshold.baseline_seq and threshold.is_breach(state.readings.row((gauge, seq))) {
+        state.watches.row(gauge) is some(watch) and watch.tally.breaches > watch.signed_off
+      }
+    }
+  }
+
   // There are just two reasons to refuse a batch.
   claim if not (old state).is_logger_of(caller_id, gauge) {
     fails e and e.status == 403 and identical(e, not_your_gauge()) and identical(state, old state)
@@ -162,7 +175,25 @@ fn accept(
 
   if not state.is_logger_of(caller_id, gauge) { fail not_your_gauge() }
 
+  spec before = state
   merged = series.merge(edit state.readings, gauge, good_readings(batch))
+  prove watches.is_distinct(merged.stored)
+  prove every name: Text, tally: watches.Tally {
+    if tally.is_true_of(before.readings, name) {
+      tally.lacks_only(if name == gauge { merged.stored } else { [] }, state.readings, name)
+    }
+  } by {
+    if tally.is_true_of(before.readings, name) {
+      watches.storing(
+        tally,
+        if name == gauge { merged.stored } else { [] },
+        before.readings,
+        state.readings,
+        name,
+      )
+    }
+  }
+
   if not merged.stored.is_empty() {
     if state.readings.count_under(gauge) > quota {
       fail error.conflict("a gauge may have at most {quota} readings", code: "gauge_full")

@@ -61,6 +61,12 @@ pub fn Tally.add_stored(edit self, readings: Readings, gauge: Str, stored: [Int]
   }
 
   claim @threshold == old @threshold and @through == old @through and @breaches >= old @breaches
+  claim every seq in stored {
+    if @threshold.baseline_seq < seq <= @through
+        and @threshold.is_breach(readings.row((gauge, seq))) {
+      @breaches > old @breaches
+    }
+  }
 
   spec was_true = is_distinct(stored) and @lacks_only(stored, readings, gauge)
   for i, seq in stored {
