@@ -137,6 +137,14 @@ fn post_sign_off(caller: SignedIn<Text>, request: Request, gauge: Str, seen: See
 }
 
 fn sign_off(edit state: State, gauge: Str, seen: Seen, author: Str, now: Moment) {
+  // It clears no more than the engineer saw, and only of the watch that they saw.
+  claim if succeeds {
+    (old state).watches.row(gauge) is some(was)
+      and was.number == seen.watch
+      and state.watches.row(gauge)
+        == some(Watch { ..was, signed_off: max(was.signed_off, seen.breaches) })
+  }
+
   if not state.gauges.has(gauge) { fail error.not_found() }
   watch = state.watches.get(gauge) else fail stale()
   if seen.watch != watch.number or seen.breaches > watch.tally.breaches { fail stale() }

@@ -22,6 +22,17 @@ pub data Ends { lowest: Int, highest: Int, latest: Reading }
 
 // Returns none for a gauge with no readings.
 pub fn ends_of(readings: Readings, gauge: Str) -> Ends? {
+  claim if result is some(ends) {
+    has_number(readings, gauge, ends.lowest)
+      and readings.row((gauge, ends.highest)) == some(ends.latest)
+  }
+
+  claim every seq: Int {
+    if has_number(readings, gauge, seq) {
+      result is some(ends) and ends.lowest <= seq <= ends.highest
+    }
+  }
+
   [((_, lowest), _)] = readings.all().under(gauge).limit(1).to_list() else return none
   [((_, highest), latest)] = readings.all().under(gauge).reversed().limit(1).to_list()
     else panic("a series that has a first reading has a last")

@@ -72,6 +72,22 @@ fn list(_: SignedIn<Text>, request: Request, wanted: Wanted) -> StatusPage {
 
 // This reads only the two ends of the series, and the store counts rows without visiting them.
 pub fn status_of(state: State, name: Str, now: Moment) -> Status {
+  claim fails == (state.gauges.row(name) is none)
+  claim if succeeds { result.readings == series.series_size(state.readings, name) }
+
+  // What's shown of a watch is what's stored, and no breach is left out of the alarm.
+  claim if succeeds {
+    match state.watches.row(name) {
+      none => result.watch is none and not result.alarm and not result.silent
+      some(stored) => result.watch is some(shown)
+        and shown.number == stored.number
+        and shown.breaches == stored.tally.breaches
+        and shown.signed_off == stored.signed_off
+        and shown.peak?.seq == stored.tally.peak?.seq
+        and result.alarm == (shown.breaches > shown.signed_off)
+    }
+  }
+
   gauge = error.found(state.gauges.get(name))
   count = state.readings.count_under(name)
   ends = series.ends_of(state.readings, name)
