@@ -1,6 +1,6 @@
 #!/usr/bin/env python3
 """Tries the built server with what a simulation can't show: real half-closed sockets, real
-signals, and the largest batches."""
+signals, the largest batches, and a watch on a long series."""
 import csv
 import http.client
 import io
@@ -26,13 +26,13 @@ def start():
     return process
 
 
-def call(path, body=None, token=None):
+def call(path, body=None, token=None, method=None, timeout=60):
     headers = {"content-type": "application/json"}
     if token:
         headers["authorization"] = f"Bearer {token}"
     data = None if body is None else json.dumps(body).encode()
-    request = urllib.request.Request(os.environ["URL"] + path, data, headers)
-    with urllib.request.urlopen(request, timeout=60) as reply:
+    request = urllib.request.Request(os.environ["URL"] + path, data, headers, method=method)
+    with urllib.request.urlopen(request, timeout=timeout) as reply:
         return reply.read().decode("utf-8-sig")
 
 
@@ -174,6 +174,34 @@ def check_stops_during_downloads(token):
             check_stop_during_download("long", token, stop, http_version)
 
 
+def set_watch(gauge, token, baseline_seq, limit_mm):
+    watch = {"baseline_seq": baseline_seq, "limit_mm": limit_mm, "silent_after_s": 86400}
+    return json.loads(call(f"/gauges/{gauge}/watch", watch, token, "PUT", timeout=300))
+
+
+def check_watch_during_uploads(token):
+    """Odd numbers arrive late, all over the series, while the watch reads the even ones."""
+    global server
+    key = fit_gauge("watched", token)
+    for first in range(0, 600_000, 2 * LARGEST_BATCH):
+        assert upload("watched", key, range(first, first + 2 * LARGEST_BATCH, 2))[0] == 200
+    with ThreadPoolExecutor(4) as loggers:
+        batches = [range(first, 600_000, 120) for first in range(1, 40, 2)]
+        late = [loggers.submit(upload, "watched", key, batch) for batch in batches]
+        late[0].result()
+        assert set_watch("watched", token, 0, 1000)["alarm"]
+    assert all(sent.result()[0] == 200 for sent in late)
+
+    server.kill()
+    server.wait()
+    server = start()
+    numbers = numbers_in_sheet("watched", token)
+    status = json.loads(call("/gauges/watched/status", token=token))
+    assert status["readings"] == len(numbers) == 400_000 and status["alarm"]
+    assert status["watch"]["breaches"] == sum(n >= 1000 for n in numbers)
+    assert status["watch"]["peak"]["seq"] == status["latest"]["seq"] == numbers[-1]
+
+
 def log_in():
     return json.loads(call("/login", LOGIN))["token"]
 
@@ -188,6 +216,7 @@ if __name__ == "__main__":
         check_stop_during_uploads(admin_token, signal.SIGKILL)
         check_stop_during_uploads(admin_token, signal.SIGTERM)
         check_stops_during_downloads(admin_token)
+        check_watch_during_uploads(admin_token)
     finally:
         server.kill()
         server.wait()
