@@ -2,7 +2,10 @@
 
 ## Open questions about the spec
 
-None.
+- **What about one reading with a wildly high number,** as from a faulty logger or a thief? It stays
+  `latest` for good, so `growth_mm` no longer follows the crack and `missing` is huge. Breaches, the
+  peak and silence still work, as long as it isn't taken as a baseline. The only cure is to register
+  the gauge under a new name.
 
 ## Rules that must always hold
 
@@ -81,7 +84,7 @@ None.
 - A watch's `baseline_seq` is a sequence number, and its `limit_mm` is read like a width and must then
   be above 0. `silent_after_s` is whole, from 1 to 31,536,000.
 - A gauge's watches are numbered from 1, and no number is used twice. Each begins with nothing signed
-  off, so it may be in alarm at once. It's silent at once if the last reading is old enough.
+  off, so it may be in alarm at once. It's silent at once if `last_stored_at` is old enough.
 - A watch can be set on a full gauge. Uploads may wait meanwhile, but don't fail. Watches are set one
   at a time, and one that isn't done within five minutes gets 503.
 - A sign-off's note is 1 to 500 bytes that aren't blank. A negative count is 400, and any `watch` but

@@ -1,8 +1,9 @@
 # Crack gauge reading ingest
 
 An HTTP service that takes batches of readings from the loggers on bridges' crack gauges, and gives
-engineers each gauge's series as a spreadsheet. Loggers may half-close their connections, and may
-send batches again and in any order.
+engineers each gauge's series as a spreadsheet. It tells them which cracks are widening, and which
+gauges are silent. Loggers may half-close their connections, and may send batches again and in any
+order.
 
 ## Running it
 
@@ -67,6 +68,52 @@ the batch. A replacement logger has to count on from its gauge's last number.
 
 NOTES.md has the other limits.
 
+## An engineer's round
+
+Watch a gauge for 0.2 mm of growth over its reading 1, and for a day without a new reading:
+
+    curl -X PUT 127.0.0.1:8080/gauges/pier-1/watch -H "Authorization: Bearer $TOKEN" \
+      --json '{"baseline_seq": 1, "limit_mm": 0.2, "silent_after_s": 86400}'
+
+The baseline has to be a stored reading, or the reply is 409 `no_baseline`. From then on, ask which
+gauges are in alarm or silent:
+
+    curl '127.0.0.1:8080/statuses?attention=true' -H "Authorization: Bearer $TOKEN"
+
+Once the logger has sent reading 3 at 0.65 mm, that has:
+
+    {"statuses": [{
+      "name": "pier-1", "bridge": "Mill Lane", "readings": 2, "missing": 1,
+      "latest": {"seq": 3, "taken_at": "2027-01-07T10:00:00Z", "width_mm": 0.65},
+      "last_stored_at": "2027-01-07T10:00:04.120Z",
+      "watch": {
+        "number": 1, "baseline_seq": 1, "limit_mm": 0.2, "silent_after_s": 86400, "growth_mm": 0.24,
+        "peak": {"seq": 3, "taken_at": "2027-01-07T10:00:00Z", "width_mm": 0.65},
+        "breaches": 1, "signed_off": 0
+      },
+      "alarm": true, "silent": false, "last_sign_off": null
+    }], "next": null}
+
+- `missing` counts the numbers that are absent between the lowest and the highest, which `latest` has.
+- `last_stored_at` is the server's time when an upload last stored a reading. It's null if none has
+  since this service began to record it.
+- A reading's growth is its width minus the baseline's, and `growth_mm` is the latest's.
+- `breaches` counts the readings numbered after the baseline whose growth is at least the limit,
+  whenever they arrived. `peak` is the widest after the baseline, and the lowest-numbered on a tie.
+- `alarm` is true while `breaches` exceeds `signed_off`, even if the crack closes again. Meanwhile the
+  watch can't be replaced or removed, which is 409 `in_alarm`.
+- `silent` is true once `silent_after_s` has passed since `last_stored_at`, or if that's null, since
+  the watch was set. A gauge with no watch is never silent or in alarm.
+
+After looking at the crack, sign off the watch's number and the count that you saw:
+
+    curl 127.0.0.1:8080/gauges/pier-1/sign-off -H "Authorization: Bearer $TOKEN" \
+      --json '{"watch": 1, "breaches": 1, "note": "Checked on site"}'
+
+The reply is the status, whose `last_sign_off` has `{by, at, note}`. If another breach came meanwhile,
+it's still in alarm. A count that's already signed off changes nothing. It's 409 `stale` if that isn't
+the current watch, or the count exceeds `breaches`.
+
 ## Taking back a stolen admin's account
 
 1. Restart the server with a new `ADMIN_PASSWORD`, and an `ADMIN_NAME` that no admin or engineer has
@@ -79,6 +126,8 @@ NOTES.md has the other limits.
    - `GET /loggers`: a key whose `key_issued_at` is after the theft may be the thief's. Replace it, or
      revoke it if the logger isn't yours. A logger that isn't listed needs a new key.
    - `GET /gauges`: put right each `logger` and `bridge` with `PUT /gauges/:gauge`.
+   - `GET /statuses`: the thief may have signed off breaches, or changed or removed a watch. Setting
+     the watch again on its proper terms counts its breaches afresh, with none signed off.
 4. Have an inspector look at the sheets of the gauges that the thief could upload to. Readings and
    gauges can't be removed, so register a gauge again under a new name if its series is spoiled.
 
@@ -90,7 +139,7 @@ NOTES.md has the other limits.
   good readings. A new number gets the first good value that was sent for it, and other gauges are
   left alone.
 - A batch with no new numbers changes no readings.
-- No batch of over 5,000 entries, good or bad, is accepted. That one of 5,000 can be read is only tested.
+- No batch of over 5,000 entries, good or bad, is accepted. Reading one of 5,000 is only tested.
 - The acknowledgment has as `stored` exactly the numbers that the series gained, once each, and as
   `conflicts` exactly those sent with a value that the series doesn't have. A number in `duplicates`
   was sent with the value that the series has. Every good reading's number is listed. An idempotency
@@ -112,8 +161,21 @@ NOTES.md has the other limits.
 - Each page that's read for a sheet has only that gauge's stored readings in the range asked for, in
   rising order. It leaves one out only if the page is full and that reading comes later.
 - A page is sent only if, after it was read, the server found that its caller was still signed in.
+- After every change, each watch's `breaches` and `peak` are exactly those that its baseline and limit
+  give for its gauge's stored readings, however those arrived, even while it was being set.
+- An upload that stores a breach leaves its gauge in alarm, whatever had been signed off.
+- No route removes or replaces a watch that's in alarm, or lowers its count of breaches.
+- No route raises `signed_off` unless the gauge's last sign-off has that change's time, or raises it
+  past the breaches that were there before. A sign-off clears no more than the count that was sent,
+  and only of the watch that was named.
+- A watch gets the number after its gauge's last, and begins with nothing signed off.
+- An upload that stores nothing changes nothing that a status is made from. One that stores a reading
+  sets its own gauge's `last_stored_at`, and leaves other gauges' times and watches alone.
+- A status has the stored count of readings, and its watch's stored number, `breaches`, `signed_off`
+  and peak's number. `alarm` is true exactly when those breaches exceed `signed_off`. The ends that it
+  finds for a series are its lowest and highest numbers.
 
-The three rules that begin "No route" are also **checked on every change,** as the server runs.
+The five rules that begin "No route" are also **checked on every change,** as the server runs.
 
 **Only tested,** where those proofs stop:
 
@@ -135,10 +197,17 @@ The three rules that begin "No route" are also **checked on every change,** as t
   stays out after a restart or a power cut. src/admins.tests compares generated histories with a plain
   list.
 - Noticing that a session has ended, which stops its downloads and nobody else's.
+- The rest of a status: `missing`, `latest`, `growth_mm`, `silent`, a sign-off's author and note, and
+  writing it as JSON. So are the filters and paging, and reading a watch or a sign-off from a request,
+  and accepting each one that's allowed.
+- Watches and sign-offs survive restarts and faults as readings do.
+- Uploads go on while watches are set on a full gauge, and its status is still quick. That's in
+  slow/full_gauge.py.
 - Who may use each route, and that no other reply tells a logger or a stranger about another gauge.
 - The other limits. The tests reach a small quota, and slow/full_gauge.py fills a gauge to the real one and
   downloads it.
 
 src/model.tests also compares the whole server with a plain list, over generated uploads, changes of
 keys and loggers, and restarts. src/bad_readings.tests compares generated batches with the same ones
-sent without their bad readings.
+sent without their bad readings. src/watch_model.tests works out each status afresh from its sheet,
+over generated uploads, watches, sign-offs and restarts.
