@@ -168,7 +168,8 @@ the current watch, or the count exceeds `breaches`.
 - No route raises `signed_off` unless the gauge's last sign-off has that change's time, or raises it
   past the breaches that were there before. A sign-off clears no more than the count that was sent,
   and only of the watch that was named.
-- A watch gets the number after its gauge's last, and begins with nothing signed off.
+- A watch gets the number after the last that's on record for its gauge, and begins with nothing signed
+  off. That the record outlasts a watch's removal is only tested.
 - An upload that stores nothing changes nothing that a status is made from. One that stores a reading
   sets its own gauge's `last_stored_at`, and leaves other gauges' times and watches alone.
 - A status has the stored count of readings, and its watch's stored number, `breaches`, `signed_off`

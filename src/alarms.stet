@@ -74,11 +74,9 @@ fn start_watch(edit state: State, gauge: Str, terms: Terms, count: series.PageSi
   }
 
   var tally = tally_so_far(state, gauge, terms)
-  spec threshold = tally.threshold
 
   // The draft is complete, unless what stood in its way has only just gone.
   while not tally.is_complete() {
-    invariant tally.threshold == threshold
     invariant if state.is_valid() { tally.is_true_of(state.readings, gauge) }
 
     tally.advance(state.readings, gauge, count)

@@ -70,9 +70,7 @@ pub fn Tally.add_stored(edit self, readings: Readings, gauge: Str, stored: [Int]
 
   spec was_true = is_distinct(stored) and @lacks_only(stored, readings, gauge)
   for i, seq in stored {
-    invariant @threshold == old @threshold
-      and @through == old @through
-      and @breaches >= old @breaches
+    // Only the numbers that are still to come are missing from the tally.
     invariant if was_true { @lacks_only(stored[i..], readings, gauge) }
 
     spec before = self
@@ -190,6 +188,7 @@ spec fn Tally.follows(self, before: Tally, seq: Int, reading: Reading) -> Bool {
     }
 }
 
+// Adding the first pending reading takes it off the list.
 proof fn adding(
   before: Tally,
   after: Tally,
@@ -215,12 +214,14 @@ proof fn adding(
   )
 }
 
+// So does passing over one that's outside the tally's range.
 proof fn skipping(tally: Tally, numbers: [Int], i: Int, readings: Readings, gauge: Str) {
   require 0 <= i < numbers.size, not tally.threshold.baseline_seq < numbers[i] <= tally.through
   require tally.lacks_only(numbers[i..], readings, gauge)
   claim tally.lacks_only(numbers[i + 1..], readings, gauge)
 }
 
+// Raising `through` leaves the readings in between pending.
 proof fn widening(before: Tally, after: Tally, numbers: [Int], readings: Readings, gauge: Str) {
   require before.is_true_of(readings, gauge), after == Tally { ..before, through: after.through }
   require before.through <= after.through
