@@ -2,10 +2,13 @@
 
 ## Open questions about the spec
 
-- **What about one reading with a wildly high number,** as from a faulty logger or a thief? It stays
-  `latest` for good, so `growth_mm` no longer follows the crack and `missing` is huge. Breaches, the
-  peak and silence still work, as long as it isn't taken as a baseline. The only cure is to register
-  the gauge under a new name.
+- **Should a mark be able to end an alarm?** The ticket leaves a marked reading out of `breaches`, but
+  rule 13 lets only a sign-off end an alarm, and the rule was kept. So while a gauge is in alarm,
+  marking a breach is 409 `in_alarm`: sign off first, and then mark. That goes for any of its breaches,
+  since a sign-off records only a count.
+- **Is it all right that marking a breach gives the watch its next number?** The count falls, so under
+  the old number a late or repeated sign-off could clear a new breach that its author never saw, against
+  rule 13. Now that sign-off is 409 `stale`.
 
 ## Rules that must always hold
 
@@ -32,8 +35,10 @@
 12. Only an admin who was added later can remove an admin, so the newest can't be shut out by removal.
 13. Once a breach is acknowledged to its logger, its gauge is in alarm until someone signs off a count
     that includes it, however late it arrived and whatever restarts.
-14. A status agrees with its gauge's sheet. For a given watch, the counts, latest, growth and peak
-    depend only on the stored readings, never on how batches were ordered or repeated.
+14. A status agrees with its gauge's sheet. Its latest, growth, peak and breaches are what the sheet
+    gives without the marked rows. For a given watch, they and the other counts depend only on the
+    stored readings and the marks, never on how uploads and marks were ordered or repeated.
+15. Marking and unmarking change no sheet and no acknowledgment.
 
 ## Other rules that a user would notice
 
@@ -79,17 +84,23 @@
 - Of a batch that arrives during a download, the sheet may have all, some or none.
 - Duplicates, conflicts, rejected readings and refused batches affect no status. So a gauge goes silent
   if it's full, or if its logger only sends those.
-- A gauge that's given another logger or bridge keeps its watch. Watches and sign-offs survive restarts
-  as readings do.
+- A gauge that's given another logger or bridge keeps its watch and its marks. Watches, sign-offs and
+  marks survive restarts as readings do.
 - A watch's `baseline_seq` is a sequence number, and its `limit_mm` is read like a width and must then
   be above 0. `silent_after_s` is whole, from 1 to 31,536,000.
-- A gauge's watches are numbered from 1, and no number is used twice. Each begins with nothing signed
+- A gauge's watches are numbered from 1, and no number is used twice. Each is set with nothing signed
   off, so it may be in alarm at once. It's silent at once if `last_stored_at` is old enough.
-- A watch can be set on a full gauge. Uploads may wait meanwhile, but don't fail. Watches are set one
-  at a time, and one that isn't done within five minutes gets 503.
+- A watch can be set, and a reading marked or unmarked, on a full gauge. Uploads may wait meanwhile, but
+  don't fail. Those requests run one at a time, and one that isn't done within five minutes gets 503.
 - A sign-off's note is 1 to 500 bytes that aren't blank. A negative count is 400, and any `watch` but
   the current one is 409 `stale`, whatever the count.
 - A malformed watch or sign-off is 400 even if its gauge isn't registered, and `in_alarm` comes before
   `no_baseline`.
 - `last_sign_off` outlasts its watch and its author's account. Earlier sign-offs aren't kept.
 - In `GET /statuses`, an empty `?bridge=` and `?attention=false` filter nothing.
+- A mark is refused for the first of these that applies: 404, `is_baseline`, `too_many_marks` and
+  `in_alarm`. Only the current watch's baseline is protected, and not an earlier one's.
+- Marking a breach lowers `signed_off` along with `breaches`, so the next breach still raises the alarm.
+  The watch keeps its terms, and the time that its silence counts from.
+- An unmarked breach counts as a new one, so it raises the alarm even if it was once signed off.
+- Who marked a reading, and when, isn't kept.
