@@ -100,14 +100,19 @@ fn tally_so_far(state: State, gauge: Str, terms: Terms) -> Tally {
   if state.watches.get(gauge) is some(current) and current.is_in_alarm() { fail in_alarm() }
 
   Terms { baseline_seq, limit_mm, .. } = terms
-  baseline = state.readings.get((gauge, baseline_seq))
-    else fail error.conflict("the baseline has to be a stored reading", code: "no_baseline")
+  baseline = state.readings.get((gauge, baseline_seq)) else fail no_baseline()
+  if state.marks_of(gauge).has(baseline_seq) { fail no_baseline() }
+
   threshold = Threshold { baseline_seq, baseline_mm: baseline.width_mm, limit_mm }
   if state.draft_tallies.get(gauge) is some(drafted) and drafted.threshold == threshold {
     drafted
   } else {
     Tally(threshold)
   }
+}
+
+fn no_baseline() -> error.Error {
+  error.conflict("the baseline has to be a stored reading that isn't marked", code: "no_baseline")
 }
 
 fn delete_watch(caller: SignedIn<Text>, request: Request, gauge: Str) -> Response {

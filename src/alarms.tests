@@ -1,22 +1,11 @@
 import time
 import server/scenarios { TestClient, power_loss, start, wait }
 import ./scenes {
-  enroll, fit_gauge, id_of, is_conflict, send_batch, send_sign_off, series_seen_by, set_watch,
-  signed_in, status_seen_by, with_key, with_quota,
+  id_of, is_conflict, send_batch, send_sign_off, series_seen_by, set_watch, signed_in,
+  status_seen_by, with_gauge,
 }
 
 with scenarios
-
-// Gives the scene an engineer and pier-1's logger, which has sent reading 1, of 0.4 mm.
-fn with_gauge(scene: fn(TestClient, TestClient)) {
-  with_quota(100, () => {
-    admin = signed_in("admin")
-    north = with_key("north", fit_gauge(admin, "pier-1", "north"))
-    expect enroll(admin, "eve").status() == 201
-    expect send_batch(north, "pier-1", [(1, "0.4")]).status() == 200
-    scene(signed_in("eve"), north)
-  })
-}
 
 test "a limit is read like a width" {
   with_gauge((eve, _) => {

@@ -16,6 +16,7 @@ import ./alarms
 import ./downloads
 import ./gauges
 import ./loggers
+import ./marks
 import ./statuses
 import ./uploads
 import ./state { admin_role, database, State }
@@ -37,6 +38,7 @@ fn add_routes(edit router: http.Router<Text>) {
   downloads.add_routes(edit router)
   gauges.add_routes(edit router)
   loggers.add_routes(edit router)
+  marks.add_routes(edit router)
   statuses.add_routes(edit router)
   uploads.add_routes(edit router)
   router.health("/healthz", () => true)

@@ -5,8 +5,8 @@ import server/request_search
 import server/scenarios { TestClient, anonymous }
 import server/two_worlds
 import ./scenes {
-  enroll, fit_gauge, new_key, register_gauge, send_batch, send_sign_off, set_watch, signed_in,
-  start_with_admin, id_of, with_key, with_server,
+  enroll, fit_gauge, new_key, register_gauge, send_batch, send_mark, send_sign_off, send_unmark,
+  set_watch, signed_in, start_with_admin, id_of, with_key, with_server,
 }
 
 with scenarios
@@ -32,6 +32,7 @@ fn set_up_logger(name: Str) -> Customer {
   expect send_batch(logger, "{name}-gauge", [(1, "0.41"), (2, "0.42")]).status() == 200
   expect set_watch(engineer, "{name}-gauge", 1, "0.01").status() == 200
   expect send_sign_off(engineer, "{name}-gauge", 1, 1).status() == 200
+  expect send_mark(engineer, "{name}-gauge", 2).status() == 200
 
   // A replay of this set-up can only follow an id that's in one of its replies.
   retired_id = id_of("{name}-retired")
@@ -50,13 +51,17 @@ fn set_up_logger(name: Str) -> Customer {
       "/gauges/:gauge/status",
       "/gauges/:gauge/watch",
       "/gauges/:gauge/sign-off",
+      "/gauges/:gauge/spurious/:seq",
       "/statuses",
       "/password",
       "/logout",
     ],
     refused: [
       (logger, "/* except /gauges/:gauge/readings /login /healthz"),
-      (engineer, "POST PUT DELETE /gauges/* except /gauges/:gauge/watch /gauges/:gauge/sign-off"),
+      (
+        engineer,
+        "POST PUT DELETE /gauges/* except /gauges/:gauge/watch /gauges/:gauge/sign-off /gauges/:gauge/spurious/:seq",
+      ),
       (engineer, "/loggers/*"),
       (engineer, "/engineers/*"),
       (engineer, "/admins/*"),
@@ -80,6 +85,8 @@ fn try_staff_writes(outsider: TestClient) {
   _ = set_watch(outsider, "pier-1", 1, "0.2")
   _ = send_sign_off(outsider, "pier-1", 1, 0)
   _ = outsider.delete("/gauges/pier-1/watch")
+  _ = send_mark(outsider, "pier-1", 1)
+  _ = send_unmark(outsider, "pier-1", 1)
 }
 
 test "a logger or a stranger can't tell whether another gauge is registered" {

@@ -21,6 +21,17 @@ fn serve_with_quota(readings_per_gauge: Int) -> u8 {
   0
 }
 
+// Gives the scene an engineer and pier-1's logger, which has sent reading 1, of 0.4 mm.
+pub fn with_gauge(scene: fn(TestClient, TestClient)) {
+  with_quota(100, () => {
+    admin = signed_in("admin")
+    north = with_key("north", fit_gauge(admin, "pier-1", "north"))
+    expect enroll(admin, "eve").status() == 201
+    expect send_batch(north, "pier-1", [(1, "0.4")]).status() == 200
+    scene(signed_in("eve"), north)
+  })
+}
+
 pub type Stop = sigterm | kill | power_loss
 
 pub fn Stop.run(self) {
@@ -128,6 +139,14 @@ pub fn send_sign_off(
 ) -> Reply {
   seen = json.object().put("watch", watch).put("breaches", breaches).put("note", note)
   person.post("/gauges/{gauge}/sign-off", seen.finish())
+}
+
+pub fn send_mark(person: TestClient, gauge: Str, seq: Int) -> Reply {
+  person.put("/gauges/{gauge}/spurious/{seq}", "")
+}
+
+pub fn send_unmark(person: TestClient, gauge: Str, seq: Int) -> Reply {
+  person.delete("/gauges/{gauge}/spurious/{seq}")
 }
 
 // The names on one page of statuses.

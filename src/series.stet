@@ -17,26 +17,45 @@ pub data Reading { taken_at: time.Timestamp, width_mm: Millimeters }
 // order, with each number once. Readings are never removed, so they're on disk and not in memory.
 pub type Readings = store.Table<(Text, Int), Reading, store.OnDisk>
 
-// A series' lowest and highest numbers, and the reading that has the highest.
+pub const max_marks = 100
+
+// The numbers of a gauge's readings that engineers have marked as spurious, in rising order.
+pub type Marks = List<Int> where it.size <= max_marks
+
+// The lowest and highest numbers of a series' unmarked readings, and the one that has the highest.
 pub data Ends { lowest: Int, highest: Int, latest: Reading }
 
-// Returns none for a gauge with no readings.
-pub fn ends_of(readings: Readings, gauge: Str) -> Ends? {
+// Returns none for a gauge with no unmarked readings.
+pub fn ends_of(readings: Readings, gauge: Str, marks: [Int]) -> Ends? {
   claim if result is some(ends) {
     has_number(readings, gauge, ends.lowest)
       and readings.row((gauge, ends.highest)) == some(ends.latest)
+      and not marks.has(ends.lowest)
+      and not marks.has(ends.highest)
   }
 
   claim every seq: Int {
-    if has_number(readings, gauge, seq) {
+    if has_number(readings, gauge, seq) and not marks.has(seq) {
       result is some(ends) and ends.lowest <= seq <= ends.highest
     }
   }
 
-  [((_, lowest), _)] = readings.all().under(gauge).limit(1).to_list() else return none
-  [((_, highest), latest)] = readings.all().under(gauge).reversed().limit(1).to_list()
-    else panic("a series that has a first reading has a last")
-  Ends { lowest, highest, latest }
+  lowest = try lowest_unmarked(readings, gauge, marks)
+  for row in readings.all().under(gauge).reversed() {
+    (_, highest) = row.key()
+    if not marks.has(highest) { return Ends { lowest, highest, latest: row.value() } }
+  }
+
+  panic("a series that has a first unmarked reading has a last")
+}
+
+fn lowest_unmarked(readings: Readings, gauge: Str, marks: [Int]) -> Int? {
+  for row in readings.all().under(gauge) {
+    (_, seq) = row.key()
+    if not marks.has(seq) { return seq }
+  }
+
+  none
 }
 
 pub type PageSize = Size where it >= 1

@@ -33,6 +33,9 @@ pub type State {
 
   pub last_sign_offs: store.Table<Text, SignOff> = store.Table(),
 
+  // The readings that statuses ignore, by gauge.
+  pub marks: store.Table<Text, series.Marks> = store.Table(),
+
   // The tally so far for a watch that's being set, by gauge.
   pub draft_tallies: store.Table<Text, Tally, store.Unsaved> = store.Table(),
 }
@@ -57,6 +60,7 @@ pub State is saved_state.Stored {
       watches,
       watches_set: _,
       last_sign_offs,
+      marks: _,
       draft_tallies: _,
     } = after
 
@@ -142,6 +146,8 @@ pub proof fn is_valid_without_watches(state: State) {
 
   claim state.is_valid()
 }
+
+pub fn State.marks_of(self, gauge: Str) -> series.Marks { @marks.get(gauge) else [] }
 
 // Returns whether the caller signed in with the current key of this gauge's logger.
 pub fn State.is_logger_of(self, caller_id: Str, gauge_name: Str) -> Bool {

@@ -20,6 +20,7 @@ pub data Status {
   bridge: Text,
   readings: Int,
   missing: Int,
+  spurious: List<Int>,
   latest: ReadingView?,
   last_stored_at: Moment?,
   watch: WatchView?,
@@ -90,20 +91,28 @@ pub fn status_of(state: State, name: Str, now: Moment) -> Status {
 
   gauge = error.found(state.gauges.get(name))
   count = state.readings.count_under(name)
-  ends = series.ends_of(state.readings, name)
+  marks = state.marks_of(name)
+  ends = series.ends_of(state.readings, name, marks)
   watch = state.watches.get(name)
   Status {
     name,
     bridge: gauge.bridge,
     readings: count,
-    missing: if ends is some(found) { found.highest - found.lowest + 1 - count } else { 0 },
+    missing: if ends is some(found) { count_missing(found, count, marks) } else { 0 },
+    spurious: marks,
     latest: ends.map(found => reading_view(found.highest, found.latest)),
     last_stored_at: state.last_stored_at.get(name),
-    watch: watch.map(set => watch_view(set, ends?.latest else panic("a baseline is stored"))),
+    watch: watch.map(set => watch_view(set, ends?.latest else panic("a baseline is unmarked"))),
     alarm: is_in_alarm(state, name),
     silent: is_silent(state, name, now),
     last_sign_off: state.last_sign_offs.get(name),
   }
+}
+
+// Of a gauge's `count` readings, only marked ones can lie beyond its ends.
+fn count_missing(ends: series.Ends, count: Int, marks: [Int]) -> Int {
+  beyond = marks.count(seq => seq < ends.lowest or seq > ends.highest)
+  ends.highest - ends.lowest + 1 - (count - beyond)
 }
 
 fn needs_attention(state: State, gauge: Str, now: Moment) -> Bool {

@@ -38,8 +38,9 @@ fn expect_fields(reply: Reply, fields: [(Str, Str)]) {
 
 fn Site.counts_readings(self) {
   expect @status().body
-    == `{"name":"pier-1","bridge":"Mill Lane","readings":0,"missing":0,"latest":null,`
-      + `"last_stored_at":null,"watch":null,"alarm":false,"silent":false,"last_sign_off":null}`
+    == `{"name":"pier-1","bridge":"Mill Lane","readings":0,"missing":0,"spurious":[],`
+      + `"latest":null,"last_stored_at":null,"watch":null,"alarm":false,"silent":false,`
+      + `"last_sign_off":null}`
 
   @upload([(1, "0.9"), (2, "0.41"), (3, "0.45"), (7, "0.5")])
   expect_fields(@status(), [
