@@ -101,13 +101,16 @@ fn tally_so_far(state: State, gauge: Str, terms: Terms) -> Tally {
 
   Terms { baseline_seq, limit_mm, .. } = terms
   baseline = state.readings.get((gauge, baseline_seq)) else fail no_baseline()
-  if state.marks_of(gauge).has(baseline_seq) { fail no_baseline() }
+  marks = state.marks_of(gauge)
+  if marks.has(baseline_seq) { fail no_baseline() }
 
   threshold = Threshold { baseline_seq, baseline_mm: baseline.width_mm, limit_mm }
-  if state.draft_tallies.get(gauge) is some(drafted) and drafted.threshold == threshold {
+  if state.draft_tallies.get(gauge) is some(drafted)
+      and drafted.threshold == threshold
+      and drafted.marks == marks {
     drafted
   } else {
-    Tally(threshold)
+    Tally(threshold, marks)
   }
 }
 

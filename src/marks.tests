@@ -68,3 +68,13 @@ test "a mark is its own gauge's, and outlasts a power cut and a new logger and b
     expect status_seen_by(eve, "pier-10").body == other.body
   })
 }
+
+test "a new watch leaves marked readings out of its peak, breaches and growth" {
+  with_gauge((eve, north) => {
+    _ = send_batch(north, "pier-1", [(2, "7.5"), (3, "0.5"), (4, "0.45"), (5, "9")])
+    for seq in [2, 5] { _ = send_mark(eve, "pier-1", seq) }
+    status = set_watch(eve, "pier-1", 1, "0.2")
+    expect status.int_at("watch.peak.seq") == 3 and status.json_at("watch.growth_mm") == "0.05"
+    expect status.int_at("watch.breaches") == 0 and status.json_at("alarm") == "false"
+  })
+}

@@ -1,6 +1,6 @@
 // A watch on a gauge, which keeps count of the readings that have grown past its limit.
 import json { Json }
-import ./series { Millimeters, Reading, Readings, Seq }
+import ./series { Marks, Millimeters, Reading, Readings, Seq }
 
 pub type Limit = Millimeters where it > 0
 pub type Silence = Int where 1 <= it <= 31_536_000
@@ -15,11 +15,18 @@ pub fn Threshold.growth_of(self, reading: Reading) -> i128 {
 
 pub data Peak { seq: Int, reading: Reading }
 
-// What has been found among the readings that are numbered after the baseline, up to `through`.
-pub data Tally { threshold: Threshold, through: Seq, breaches: Size = 0, peak: Peak? = none }
+// What has been found among the readings that are numbered after the baseline, up to `through`,
+// leaving out those in `marks`.
+pub data Tally {
+  threshold: Threshold,
+  through: Seq,
+  breaches: Size = 0,
+  peak: Peak? = none,
+  marks: Marks = [],
+}
 
-pub fn Tally.new(threshold: Threshold) -> Tally {
-  Tally { threshold, through: threshold.baseline_seq }
+pub fn Tally.new(threshold: Threshold, take marks: Marks) -> Tally {
+  Tally { threshold, through: threshold.baseline_seq, marks }
 }
 
 pub fn Tally.is_complete(self) -> Bool { @through == series.last_seq }
@@ -92,6 +99,7 @@ pub fn Tally.add_stored(edit self, readings: Readings, gauge: Str, stored: [Int]
 fn Tally.add(edit self, seq: Int, reading: Reading) {
   claim @follows(old self, seq, reading)
 
+  if @marks.has(seq) { return }
   if @threshold.growth_of(reading) >= @threshold.limit_mm.units { @breaches += 1 }
 
   is_peak = match @peak {
