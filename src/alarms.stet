@@ -1,49 +1,39 @@
 // The routes by which engineers set and remove watches, and sign off their breaches.
 import error
 import json { Json }
-import semaphore
 import settings
-import tasks
 import server/http { Request, Response, SignedIn }
 import server/verbs { Verbs }
+import ./drafts
 import ./entries
 import ./series { Seq }
 import ./state { database, State }
 import ./statuses { status_of }
 import ./uploads { Quota }
-import ./watches { Limit, Note, SignOff, Silence, Tally, Threshold, Watch }
+import ./watches { Limit, Note, SignOff, Silence, Threshold, Watch }
 
 pub fn add_routes(edit router: http.Router<Text>) {
   router.write("DELETE /gauges/:gauge/watch", delete_watch)
   router.write("POST /gauges/:gauge/sign-off", post_sign_off)
-
-  // A full gauge takes seconds to read, and others may be ahead of it.
-  router.with(http.Options { time_limit: 5m }, group => {
+  router.with(http.Options { time_limit: drafts.time_limit }, group => {
     group.write("PUT /gauges/:gauge/watch", put_watch)
   })
 }
 
-// Watches are set one at a time, so that two on a gauge don't keep replacing each other's draft.
-pub locked port WatchTurns = semaphore.Semaphore
-
 data NewWatch is Json { baseline_seq: Seq, limit_mm: json.RawJson, silent_after_s: Silence }
 
-// The series is tallied in many short changes. Uploads that waited behind a few long ones would run
-// out of time.
 fn put_watch(caller: SignedIn<Text>, request: Request, gauge: Str, new: NewWatch) -> Response {
   limit_mm = error.check_field("limit_mm", limit_of(new.limit_mm), "must be a width above 0")
   terms = Terms { baseline_seq: new.baseline_seq, limit_mm, silent_after_s: new.silent_after_s }
   count = settings.Given<Quota>.get().readings_per_step
-  semaphore.with_permit(WatchTurns, () => {
+  drafts.in_turn(() => {
     while database.change(caller, (state, _) => draft(edit state, gauge, terms, count)) {}
 
     database.write(request, caller, (state, tx) => {
       start_watch(edit state, gauge, terms, count, tx.now)
       http.json_of(200, status_of(state, gauge, tx.now))
     })
-  }) catch tasks.CancelReason(_) {
-    fail error.unavailable("the watch didn't get its turn")
-  }
+  })
 }
 
 fn limit_of(sent: json.RawJson) -> Limit? {
@@ -56,10 +46,8 @@ data Terms { baseline_seq: Seq, limit_mm: Limit, silent_after_s: Silence }
 // Tallies up to `count` more readings, and returns whether to go on. It leaves any refusal to the
 // write that follows, which may be a repeat that's owed its first reply.
 fn draft(edit state: State, gauge: Str, terms: Terms, count: series.PageSize) -> Bool {
-  var tally = tally_so_far(state, gauge, terms) catch _ { return false }
-  tally.advance(state.readings, gauge, count)
-  state.draft_tallies.put(gauge, tally)
-  not tally.is_complete()
+  threshold = threshold_for(state, gauge, terms) catch _ { return false }
+  drafts.advance(edit state, gauge, threshold, state.marks_of(gauge), count)
 }
 
 fn start_watch(edit state: State, gauge: Str, terms: Terms, count: series.PageSize, now: Moment) {
@@ -73,17 +61,8 @@ fn start_watch(edit state: State, gauge: Str, terms: Terms, count: series.PageSi
       and watch.signed_off == 0
   }
 
-  var tally = tally_so_far(state, gauge, terms)
-
-  // The draft is complete, unless what stood in its way has only just gone.
-  while not tally.is_complete() {
-    invariant if state.is_valid() { tally.is_true_of(state.readings, gauge) }
-
-    tally.advance(state.readings, gauge, count)
-  }
-
-  state.draft_tallies.remove(gauge)
-
+  threshold = threshold_for(state, gauge, terms)
+  tally = drafts.finish(edit state, gauge, threshold, state.marks_of(gauge), count)
   number = (state.watches_set.get(gauge) else 0) + 1
   state.watches_set.put(gauge, number)
   state.watches.put(gauge, Watch {
@@ -95,23 +74,14 @@ fn start_watch(edit state: State, gauge: Str, terms: Terms, count: series.PageSi
 }
 
 // Fails if the watch can't be set.
-fn tally_so_far(state: State, gauge: Str, terms: Terms) -> Tally {
+fn threshold_for(state: State, gauge: Str, terms: Terms) -> Threshold {
   if not state.gauges.has(gauge) { fail error.not_found() }
   if state.watches.get(gauge) is some(current) and current.is_in_alarm() { fail in_alarm() }
 
   Terms { baseline_seq, limit_mm, .. } = terms
   baseline = state.readings.get((gauge, baseline_seq)) else fail no_baseline()
-  marks = state.marks_of(gauge)
-  if marks.has(baseline_seq) { fail no_baseline() }
-
-  threshold = Threshold { baseline_seq, baseline_mm: baseline.width_mm, limit_mm }
-  if state.draft_tallies.get(gauge) is some(drafted)
-      and drafted.threshold == threshold
-      and drafted.marks == marks {
-    drafted
-  } else {
-    Tally(threshold, marks)
-  }
+  if state.marks_of(gauge).has(baseline_seq) { fail no_baseline() }
+  Threshold { baseline_seq, baseline_mm: baseline.width_mm, limit_mm }
 }
 
 fn no_baseline() -> error.Error {

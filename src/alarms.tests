@@ -1,3 +1,4 @@
+import tasks
 import time
 import server/scenarios { TestClient, power_loss, start, wait }
 import ./scenes {

@@ -14,6 +14,7 @@ import server/saved_state_disk
 import ./accounts
 import ./alarms
 import ./downloads
+import ./drafts
 import ./gauges
 import ./loggers
 import ./marks
@@ -60,7 +61,7 @@ pub fn serve(quota: uploads.Quota) {
   http_config.validate(host)
   with saved_state.Store = saved_state_disk.open(database),
       settings.Given = settings.give(quota),
-      alarms.WatchTurns = semaphore.Semaphore.new(1) {
+      drafts.Turns = semaphore.Semaphore.new(1) {
     role = accounts.next_admin_role(database.members().list().items)
     members.add_admin_from_env("ADMIN_NAME", "ADMIN_PASSWORD", database, role)
     cores.each(config.core_count(port), _ => {

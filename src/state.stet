@@ -36,7 +36,7 @@ pub type State {
   // The readings that statuses ignore, by gauge.
   pub marks: store.Table<Text, series.Marks> = store.Table(),
 
-  // The tally so far for a watch that's being set, by gauge.
+  // The tally so far for a series that's being read, by gauge.
   pub draft_tallies: store.Table<Text, Tally, store.Unsaved> = store.Table(),
 }
 

@@ -26,7 +26,7 @@ pub data Quota {
   // This keeps one faulty logger from filling the disk. It's a reading a minute for 19 years.
   readings_per_gauge: Int = 10_000_000,
 
-  // How many a new watch reads in one change. That takes about as long as storing a full batch.
+  // How many a draft tally reads in one change. That takes about as long as storing a full batch.
   readings_per_step: series.PageSize = 100_000,
 }
 

@@ -1,0 +1,67 @@
+// Tallies a gauge's series in many short changes. Uploads that waited behind a few long ones would
+// run out of time.
+import error
+import semaphore
+import tasks
+import server/http { Response }
+import ./series { Marks, PageSize }
+import ./state { State }
+import ./watches { Tally, Threshold }
+
+// A full gauge takes seconds to read, and others may be ahead of it.
+pub const time_limit = 5m
+
+pub locked port Turns = semaphore.Semaphore
+
+// Requests that make a draft or could spoil one run one at a time, so that two on a gauge don't
+// keep replacing each other's.
+pub fn in_turn(respond: fn() -> Response fails error.Error) -> Response {
+  semaphore.with_permit(Turns, () => respond()) catch tasks.CancelReason(_) {
+    fail error.unavailable("the request didn't get its turn")
+  }
+}
+
+// Tallies up to `count` more readings, and returns whether to go on.
+pub fn advance(
+  edit state: State,
+  gauge: Str,
+  threshold: Threshold,
+  marks: Marks,
+  count: PageSize,
+) -> Bool {
+  var tally = tally_so_far(state, gauge, threshold, marks)
+  tally.advance(state.readings, gauge, count)
+  state.draft_tallies.put(gauge, tally)
+  not tally.is_complete()
+}
+
+// Removes the draft, and returns the tally of the whole series.
+pub fn finish(
+  edit state: State,
+  gauge: Str,
+  threshold: Threshold,
+  marks: Marks,
+  count: PageSize,
+) -> Tally {
+  var tally = tally_so_far(state, gauge, threshold, marks)
+
+  // The draft is complete, unless what stood in its way has only just gone.
+  while not tally.is_complete() {
+    invariant if state.is_valid() { tally.is_true_of(state.readings, gauge) }
+
+    tally.advance(state.readings, gauge, count)
+  }
+
+  state.draft_tallies.remove(gauge)
+  tally
+}
+
+fn tally_so_far(state: State, gauge: Str, threshold: Threshold, marks: Marks) -> Tally {
+  if state.draft_tallies.get(gauge) is some(drafted)
+      and drafted.threshold == threshold
+      and drafted.marks == marks {
+    drafted
+  } else {
+    Tally(threshold, marks)
+  }
+}
