@@ -96,7 +96,7 @@ fn delete_watch(caller: SignedIn<Text>, request: Request, gauge: Str) -> Respons
   })
 }
 
-fn in_alarm() -> error.Error {
+pub fn in_alarm() -> error.Error {
   error.conflict("the watch's breaches have to be signed off first", code: "in_alarm")
 }
 

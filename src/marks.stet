@@ -1,50 +1,103 @@
 // The routes by which engineers mark a reading as spurious, so that statuses ignore it.
 import error
+import settings
 import server/http { Request, Response, SignedIn }
 import server/verbs { Verbs }
-import ./series { Marks, Seq, max_marks }
+import ./alarms
+import ./drafts
+import ./series { Marks, PageSize, Seq, max_marks }
 import ./state { database, State }
 import ./statuses { status_of }
+import ./uploads { Quota }
 
 pub fn add_routes(edit router: http.Router<Text>) {
-  router.write("PUT /gauges/:gauge/spurious/:seq", put_mark)
-  router.write("DELETE /gauges/:gauge/spurious/:seq", delete_mark)
-}
-
-fn put_mark(caller: SignedIn<Text>, request: Request, gauge: Str, seq: Seq) -> Response {
-  database.write(request, caller, (state, tx) => {
-    mark(edit state, gauge, seq)
-    http.json_of(200, status_of(state, gauge, tx.now))
+  router.with(http.Options { time_limit: drafts.time_limit }, group => {
+    group.write("PUT /gauges/:gauge/spurious/:seq", put_mark)
+    group.write("DELETE /gauges/:gauge/spurious/:seq", delete_mark)
   })
 }
 
-fn mark(edit state: State, gauge: Str, seq: Seq) {
-  if not state.readings.has((gauge, seq)) { fail error.not_found() }
-  marks = state.marks_of(gauge)
-  if marks.has(seq) { return }
+fn put_mark(caller: SignedIn<Text>, request: Request, gauge: Str, seq: Seq) -> Response {
+  count = settings.Given<Quota>.get().readings_per_step
+  drafts.in_turn(() => {
+    while database.change(caller, (state, _) => draft(edit state, gauge, seq, count)) {}
 
-  if state.watches.get(gauge) is some(watch) and watch.tally.threshold.baseline_seq == seq {
+    database.write(request, caller, (state, tx) => {
+      mark(edit state, gauge, seq, count)
+      http.json_of(200, status_of(state, gauge, tx.now))
+    })
+  })
+}
+
+// Only a mark on the peak needs the series read again, to find the next widest. This tallies up to
+// `count` more readings for that, and returns whether to go on. It leaves any refusal to the write.
+fn draft(edit state: State, gauge: Str, seq: Seq, count: PageSize) -> Bool {
+  watch = state.watches.get(gauge) else return false
+  if watch.tally.peak?.seq != seq { return false }
+
+  marks = marks_with(state, gauge, seq) catch _ { return false }
+  drafts.advance(edit state, gauge, watch.tally.threshold, marks, count)
+}
+
+fn mark(edit state: State, gauge: Str, seq: Seq, count: PageSize) {
+  if state.marks_of(gauge).has(seq) { return }
+
+  marks = marks_with(state, gauge, seq)
+  if state.watches.get(gauge) is some(was) {
+    peak = if was.tally.peak?.seq == seq {
+      drafts.finish(edit state, gauge, was.tally.threshold, marks, count).peak
+    } else {
+      was.tally.peak
+    }
+
+    watch = was.without(seq, stored_reading(state, gauge, seq), marks, peak)
+    state.watches.put(gauge, watch)
+    state.watches_set.put(gauge, watch.number)
+  }
+
+  state.marks.put(gauge, marks)
+}
+
+// Returns the gauge's marks with one more. Fails if that reading can't be marked.
+fn marks_with(state: State, gauge: Str, seq: Seq) -> Marks {
+  reading = stored_reading(state, gauge, seq)
+  watch = state.watches.get(gauge)
+  if watch?.tally.threshold.baseline_seq == seq {
     fail error.conflict("the watch's baseline can't be marked", code: "is_baseline")
   }
 
+  marks = state.marks_of(gauge)
   if marks.size == max_marks {
     fail error.conflict("a gauge may have at most {max_marks} marks", code: "too_many_marks")
   }
 
-  state.marks.put(gauge, (marks + [seq]).sorted())
+  // Only a sign-off ends an alarm. It records a count, so any of the breaches may be the unseen
+  // one.
+  if watch is some(set) and set.is_in_alarm() and set.tally.threshold.is_breached_by(seq, reading) {
+    fail alarms.in_alarm()
+  }
+
+  (marks + [seq]).sorted()
 }
 
 fn delete_mark(caller: SignedIn<Text>, request: Request, gauge: Str, seq: Seq) -> Response {
-  database.write(request, caller, (state, tx) => {
-    unmark(edit state, gauge, seq)
-    http.json_of(200, status_of(state, gauge, tx.now))
+  drafts.in_turn(() => {
+    database.write(request, caller, (state, tx) => {
+      unmark(edit state, gauge, seq)
+      http.json_of(200, status_of(state, gauge, tx.now))
+    })
   })
 }
 
 fn unmark(edit state: State, gauge: Str, seq: Seq) {
-  if not state.readings.has((gauge, seq)) { fail error.not_found() }
-  marks = state.marks_of(gauge)
-  if not marks.has(seq) { return }
+  reading = stored_reading(state, gauge, seq)
+  if not state.marks_of(gauge).has(seq) { return }
 
-  state.marks.put(gauge, marks.filter(other => other != seq))
+  marks: Marks = state.marks_of(gauge).filter(other => other != seq)
+  _ = state.watches.update(gauge, watch => watch.tally.add_unmarked(seq, reading, marks))
+  state.marks.put(gauge, marks)
+}
+
+fn stored_reading(state: State, gauge: Str, seq: Seq) -> series.Reading {
+  error.found(state.readings.get((gauge, seq)))
 }

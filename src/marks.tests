@@ -1,7 +1,7 @@
 import server/scenarios { power_loss, start, wait }
 import ./scenes {
-  fit_gauge, is_conflict, send_batch, send_mark, send_unmark, set_watch, signed_in, status_seen_by,
-  with_gauge, with_key,
+  fit_gauge, is_conflict, send_batch, send_mark, send_sign_off, send_unmark, set_watch, signed_in,
+  status_seen_by, with_gauge, with_key,
 }
 
 with scenarios
@@ -76,5 +76,64 @@ test "a new watch leaves marked readings out of its peak, breaches and growth" {
     status = set_watch(eve, "pier-1", 1, "0.2")
     expect status.int_at("watch.peak.seq") == 3 and status.json_at("watch.growth_mm") == "0.05"
     expect status.int_at("watch.breaches") == 0 and status.json_at("alarm") == "false"
+  })
+}
+
+test "marking the peak finds the next widest, down to none, and unmarking brings each back" {
+  with_gauge((eve, north) => {
+    _ = send_batch(north, "pier-1", [(0, "9"), (2, "0.5"), (3, "0.3"), (4, "0.55"), (5, "0.5")])
+    before = set_watch(eve, "pier-1", 1, "0.2")
+    for (seq, peak) in [(0, 4), (4, 2), (2, 5), (5, 3)] {
+      expect send_mark(eve, "pier-1", seq).int_at("watch.peak.seq") == peak
+    }
+
+    bare = send_mark(eve, "pier-1", 3)
+    expect bare.json_at("watch.peak") == "null" and bare.int_at("watch.growth_mm") == 0
+    for (seq, peak) in [(5, 5), (0, 5), (3, 5), (2, 2), (4, 4)] {
+      expect send_unmark(eve, "pier-1", seq).int_at("watch.peak.seq") == peak
+    }
+
+    expect status_seen_by(eve, "pier-1").body == before.body
+  })
+}
+
+test "during an alarm, any reading but a breach can be marked" {
+  with_gauge((eve, north) => {
+    _ = send_batch(north, "pier-1", [(0, "9"), (2, "0.6"), (3, "7.5"), (4, "0.599999")])
+    _ = set_watch(eve, "pier-1", 1, "0.2")
+    in_alarm = send_sign_off(eve, "pier-1", 1, each(0, 1))
+    for seq in [2, 3] {
+      expect is_conflict(send_mark(eve, "pier-1", seq), "in_alarm")
+    }
+
+    expect status_seen_by(eve, "pier-1").body == in_alarm.body
+
+    for seq in [0, 4] {
+      expect send_mark(eve, "pier-1", seq).json_at("alarm") == "true"
+    }
+
+    expect send_sign_off(eve, "pier-1", 1, 2).json_at("alarm") == "false"
+  })
+}
+
+test "a marked breach's sign-off doesn't cover the next breach, even if it's sent again" {
+  with_gauge((eve, north) => {
+    _ = send_batch(north, "pier-1", [(2, "0.6"), (3, "7.5")])
+    _ = set_watch(eve, "pier-1", 1, "0.2")
+    signed = send_sign_off(eve, "pier-1", 1, 2)
+    marked = send_mark(eve, "pier-1", 3)
+    expect marked.int_at("watch.breaches") == 1 and marked.int_at("watch.signed_off") == 1
+    expect marked.int_at("watch.peak.seq") == 2 and marked.json_at("alarm") == "false"
+    expect marked.json_at("last_sign_off") == signed.json_at("last_sign_off")
+
+    _ = send_batch(north, "pier-1", [(4, "0.6")])
+    expect is_conflict(send_sign_off(eve, "pier-1", 1, 2), "stale")
+    expect send_mark(eve, "pier-1", 3).json_at("alarm") == "true"
+    expect send_sign_off(eve, "pier-1", 2, 2).json_at("alarm") == "false"
+
+    unmarked = send_unmark(eve, "pier-1", 3)
+    expect unmarked.int_at("watch.breaches") == 3 and unmarked.json_at("alarm") == "true"
+    _ = send_sign_off(eve, "pier-1", 2, 3)
+    expect set_watch(eve, "pier-1", 1, "9").int_at("watch.number") == 3
   })
 }

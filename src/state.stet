@@ -27,7 +27,7 @@ pub type State {
   // When an upload last stored a reading, by gauge. Older releases didn't record it.
   pub last_stored_at: store.Table<Text, Moment> = store.Table(),
 
-  // Each gauge's current watch, and how many it has ever had.
+  // Each gauge's current watch, and the last number that one of its watches had.
   pub watches: store.Table<Text, Watch> = store.Table(),
   pub watches_set: store.Table<Text, Size> = store.Table(),
 
@@ -102,6 +102,8 @@ pub State is saved_state.Stored {
       if watch.signed_off == 0 { return true }
 
       was = old_watch else return false
+      if watch.drops_breach_of(was) { return true }
+
       is_recorded = last_sign_offs.get(gauge)?.at == tx.now
       watch.carries_on_from(was)
         and watch.signed_off <= if is_recorded { was.tally.breaches } else { was.signed_off }
@@ -111,9 +113,20 @@ pub State is saved_state.Stored {
       tx.keeps_rule("only a recorded sign-off clears breaches, and only earlier ones", only_seen)
     proved require kept_only_seen
 
+    // A sign-off names a watch's number and a count, and may come late. If the count could fall and
+    // rise again, it would clear breaches that its author never saw.
+    counts_rise = watches.all_changes(before.watches, (_, old_watch, new_watch) => {
+      was = old_watch else return true
+      watch = new_watch else return true
+      watch.number > was.number or watch.carries_on_from(was)
+    })
+
+    tx.guard_rule("a watch that loses a breach gets a higher number", counts_rise)
+
     // To check this as the server runs would be to read whole series, so it's only proved.
     if not tx.skips_proof {
       proved require if before.is_valid() { after.is_valid() }
+      proved require if before.is_valid() { counts_rise }
     }
   }
 }

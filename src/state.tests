@@ -13,14 +13,19 @@ fn watch(number: Size, breaches: Size, signed_off: Size, limit_mm: watches.Limit
 }
 
 // Returns whether the rules let this caller make this edit. At the start, pier-1 is north's gauge
-// and has one reading, and its watch is in alarm.
-fn is_allowed(caller_id: Str, role: Int = 0, make_edit: fn(edit State)) -> Bool {
+// and has one reading, and a watch with two breaches.
+fn is_allowed(
+  caller_id: Str,
+  role: Int = 0,
+  signed_off: Size = 1,
+  make_edit: fn(edit State),
+) -> Bool {
   var before = State {}
   before.gauges.put("pier-1", Gauge { bridge: "Mill Lane", logger: "north" })
   before.logger_keys.put("north", "n")
   before.logger_keys.put("south", "s")
   before.readings.put(("pier-1", 1), reading(0.41))
-  before.watches.put("pier-1", watch(1, breaches: 2, signed_off: 1))
+  before.watches.put("pier-1", watch(1, breaches: 2, signed_off))
 
   var after = copy before, tx = saved_state.fake_tx(caller_id, Moment.epoch(), role)
   make_edit(edit after)
@@ -95,4 +100,17 @@ test "a sign-off has to be recorded, and can only clear breaches that were alrea
   expect not may_sign_off("pier-1", watch(1, 2, 2), at: Moment.epoch() - 1h)
   expect not may_sign_off("pier-1", watch(1, 3, 3))
   expect not may_sign_off("pier-2", watch(1, 1, 1))
+}
+
+fn may_mark(signed_off: Size, take marked: Watch) -> Bool {
+  marked.tally.marks = [2]
+  is_allowed("ann", 0, signed_off, state => state.watches.put("pier-1", marked))
+}
+
+test "a marked breach takes its sign-off with it, under a new number, and never ends an alarm" {
+  expect may_mark(2, watch(2, 1, 1))
+  expect not may_mark(2, watch(1, 1, 1)) and not may_mark(2, watch(1, 1, 0))
+  expect not may_mark(2, watch(2, 2, 1)) and not may_mark(2, watch(2, 1, 1, limit_mm: 9))
+  expect not may_mark(1, watch(2, 1, 1)) and not may_mark(1, watch(2, 1, 0))
+  expect not is_allowed("ann", 0, 2, state => state.watches.put("pier-1", watch(2, 1, 1)))
 }

@@ -13,6 +13,10 @@ pub fn Threshold.growth_of(self, reading: Reading) -> i128 {
   i128(reading.width_mm.units) - @baseline_mm.units
 }
 
+pub fn Threshold.is_breached_by(self, seq: Int, reading: Reading) -> Bool {
+  seq > @baseline_seq and @growth_of(reading) >= @limit_mm.units
+}
+
 pub data Peak { seq: Int, reading: Reading }
 
 // What has been found among the readings that are numbered after the baseline, up to `through`,
@@ -95,6 +99,12 @@ pub fn Tally.add_stored(edit self, readings: Readings, gauge: Str, stored: [Int]
   }
 }
 
+// Counts a reading again. `marks` are the gauge's marks without it.
+pub fn Tally.add_unmarked(edit self, seq: Seq, reading: Reading, take marks: Marks) {
+  @marks = marks
+  if seq > @threshold.baseline_seq { @add(seq, reading) }
+}
+
 // Each reading has to be added once, in any order.
 fn Tally.add(edit self, seq: Int, reading: Reading) {
   claim @follows(old self, seq, reading)
@@ -127,6 +137,31 @@ pub fn Watch.carries_on_from(self, earlier: Watch) -> Bool {
   @number == earlier.number
     and @tally.threshold == earlier.tally.threshold
     and @tally.breaches >= earlier.tally.breaches
+}
+
+// Returns this watch once a reading has been marked, which leaves the gauge with `marks` and
+// `peak`. If it's a breach, it has to have been signed off.
+pub fn Watch.without(self, seq: Seq, reading: Reading, marks: Marks, peak: Peak?) -> Watch {
+  tally = Tally { ..@tally, marks, peak }
+  if not tally.threshold.is_breached_by(seq, reading) { return Watch { ..self, tally } }
+
+  // It takes its sign-off with it, which would otherwise cover the next breach. So would one that's
+  // still on its way with the old count, and the new number makes that stale.
+  Watch {
+    ..self,
+    number: @number + 1,
+    tally: Tally { ..tally, breaches: tally.breaches - 1 },
+    signed_off: @signed_off - 1,
+  }
+}
+
+// Returns whether this is `earlier` after one of its signed-off breaches has been marked.
+pub fn Watch.drops_breach_of(self, earlier: Watch) -> Bool {
+  @number == earlier.number + 1
+    and @tally.threshold == earlier.tally.threshold
+    and @tally.marks.size == earlier.tally.marks.size + 1
+    and @tally.breaches == earlier.tally.breaches - 1
+    and @signed_off == earlier.signed_off - 1
 }
 
 pub fn Watch.is_silent(self, last_stored_at: Moment?, now: Moment) -> Bool {
