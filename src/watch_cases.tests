@@ -1,8 +1,9 @@
-// The cases that the owner gave for statuses, watches and sign-offs. Each carries on from the last.
+// The cases that the owner gave for statuses, watches, sign-offs and marks. Each carries on from
+// the last.
 import server/scenarios { Reply, TestClient, kill, start, wait }
 import ./scenes {
-  batch_of, enroll, is_conflict, names_in, new_key, register_gauge, send_sign_off, set_watch,
-  signed_in, status_seen_by, with_key, with_server,
+  batch_of, enroll, is_conflict, names_in, new_key, register_gauge, send_mark, send_sign_off,
+  send_unmark, set_watch, signed_in, status_seen_by, with_key, with_server,
 }
 
 with scenarios
@@ -169,7 +170,115 @@ fn Site.keeps_a_huge_growth_exact(self) {
   expect @status("arch-1").body == before.body.replace("Old Ford", "New Ford")
 }
 
-test "the owner's eight cases, in order" {
+// Returns pier-3's sheet as it was before any mark.
+fn Site.marks_a_high_number(self) -> Text {
+  for pier in ["pier-3", "pier-4", "pier-5"] {
+    expect register_gauge(@admin, pier, "north").status() == 201
+  }
+
+  @upload([(1, "0.4"), (2, "0.42"), (3, "7.5"), (5, "0.45"), (4294967295, "0.1")], "pier-3")
+  sheet = @eve.get("/gauges/pier-3/readings.csv").body
+  before = @status("pier-3")
+  expect_fields(before, [("spurious", "[]"), ("readings", "5"), ("missing", "4294967290")])
+
+  wait(1s)
+  marked = send_mark(@eve, "pier-3", 4294967295)
+  expect_fields(marked, [
+    ("spurious", "[4294967295]"),
+    ("readings", "5"),
+    ("missing", "1"),
+    ("latest", `{"seq":5,"taken_at":"2027-01-07T08:00:00Z","width_mm":0.45}`),
+    ("last_stored_at", before.json_at("last_stored_at")),
+  ])
+
+  expect send_mark(@eve, "pier-3", 4294967295).body == marked.body
+  sheet
+}
+
+fn Site.keeps_sheet_and_acknowledgment(self, sheet: Str) {
+  marked = send_mark(@eve, "pier-3", 3)
+  expect_fields(marked, [("spurious", "[3,4294967295]"), ("missing", "1")])
+  expect @eve.get("/statuses").contains(marked.body)
+  expect @eve.get("/gauges/pier-3/readings.csv").body == sheet and scenes.rows_of(sheet).size == 5
+
+  resent = batch_of([(3, "7.5"), (3, "0.43")]).replace("2027-03-01", "2027-01-07")
+  expect @north.post("/gauges/pier-3/readings", resent).body
+    == `{"stored":[],"duplicates":[3],"conflicts":[3],"rejected":[]}`
+}
+
+fn Site.keeps_marks_and_baselines_apart(self) {
+  expect is_conflict(set_watch(@eve, "pier-3", 3, "0.2"), "no_baseline")
+  expect_fields(set_watch(@eve, "pier-3", 1, "0.2"), [
+    ("watch.growth_mm", "0.05"),
+    ("watch.peak.seq", "5"),
+    ("watch.breaches", "0"),
+    ("alarm", "false"),
+  ])
+
+  expect is_conflict(send_mark(@eve, "pier-3", 1), "is_baseline")
+}
+
+fn Site.marks_and_unmarks_the_peak(self) {
+  @upload([(6, "0.55"), (7, "0.45"), (8, "0.44")], "pier-3")
+  expect_fields(@status("pier-3"), [("watch.peak.seq", "6")])
+  marked = send_mark(@eve, "pier-3", 6)
+  expect_fields(marked, [
+    ("watch.peak.seq", "5"),
+    ("latest.seq", "8"),
+    ("watch.growth_mm", "0.04"),
+    ("missing", "1"),
+  ])
+
+  kill()
+  start([])
+  expect @status("pier-3").body == marked.body
+  unmarked = send_unmark(@eve, "pier-3", 6)
+  expect_fields(unmarked, [("watch.peak.seq", "6"), ("spurious", "[3,4294967295]")])
+  expect send_unmark(@eve, "pier-3", 6).body == unmarked.body
+}
+
+fn Site.refuses_strange_marks(self) {
+  expect send_mark(@eve, "pier-3", 4).status() == 404
+  expect send_unmark(@eve, "pier-3", 4).status() == 404
+  expect @eve.put("/gauges/pier-3/spurious/x", "").status() == 404
+  expect send_mark(@eve, "pier-9", 1).status() == 404
+  expect send_mark(@north, "pier-3", 2).status() == 401
+  expect send_unmark(@north, "pier-3", 3).status() == 401
+}
+
+fn Site.still_raises_an_alarm(self) {
+  @upload([(9, "0.6")], "pier-3")
+  expect_fields(@status("pier-3"), [
+    ("latest.seq", "9"),
+    ("watch.peak.seq", "9"),
+    ("watch.growth_mm", "0.2"),
+    ("watch.breaches", "1"),
+    ("alarm", "true"),
+  ])
+}
+
+fn Site.runs_out_of_marks(self) {
+  @upload(List.filled_by(101, i => (i + 1, "0.3")), "pier-4")
+  for seq in 1..=100 { expect send_mark(@eve, "pier-4", seq).status() == 200 }
+  expect_fields(@status("pier-4"), [("readings", "101"), ("missing", "0"), ("latest.seq", "101")])
+  expect is_conflict(send_mark(@eve, "pier-4", 101), "too_many_marks")
+  expect send_mark(@eve, "pier-4", 100).status() == 200
+  expect send_unmark(@eve, "pier-4", 1).status() == 200
+  expect_fields(send_mark(@eve, "pier-4", 101), [("latest.seq", "1")])
+}
+
+fn Site.marks_every_reading(self) {
+  @upload([(1, "0.3"), (4, "0.3")], "pier-5")
+  for seq in [1, 4] { expect send_mark(@eve, "pier-5", seq).status() == 200 }
+  expect_fields(@status("pier-5"), [
+    ("readings", "2"),
+    ("missing", "0"),
+    ("latest", "null"),
+    ("spurious", "[1,4]"),
+  ])
+}
+
+test "the owner's sixteen cases, in order" {
   with_server(() => {
     site = Site.set_up()
     site.counts_readings()
@@ -180,5 +289,13 @@ test "the owner's eight cases, in order" {
     site.replaces_the_watch()
     site.notices_silence()
     site.keeps_a_huge_growth_exact()
+
+    site.keeps_sheet_and_acknowledgment(site.marks_a_high_number())
+    site.keeps_marks_and_baselines_apart()
+    site.marks_and_unmarks_the_peak()
+    site.refuses_strange_marks()
+    site.still_raises_an_alarm()
+    site.runs_out_of_marks()
+    site.marks_every_reading()
   })
 }
