@@ -1,10 +1,10 @@
-// Runs generated histories of uploads, watches and sign-offs on the real server. After each step it
-// works out the status afresh from the gauge's sheet, and compares the two.
+// Runs generated histories of uploads, watches, sign-offs and marks on the real server. After each
+// step it works out the status afresh from the gauge's sheet, and compares the two.
 import json
 import server/scenarios { Reply, TestClient, start, wait }
 import ./scenes {
-  Stop, fit_gauge, names_in, send_batch, send_sign_off, series_seen_by, set_watch, signed_in,
-  status_seen_by, with_key, with_quota,
+  Stop, fit_gauge, names_in, send_batch, send_mark, send_sign_off, send_unmark, series_seen_by,
+  set_watch, signed_in, status_seen_by, with_key, with_quota,
 }
 
 with scenarios
@@ -24,6 +24,8 @@ type Step =
   | remove_watch
   | sign_off(is_current: Bool, Count)
   | sign_off_all
+  | mark(Number)
+  | unmark(Number)
   | wait_an_hour
   | restart(Stop)
 
@@ -36,6 +38,7 @@ data Watch { baseline: Int, limit: Int, signed_off: Int = 0 }
 
 data Model {
   sheet: List<(Int, Int)> = [],
+  marks: Set<Int> = Set(),
   watch: Watch? = none,
   watches_set: Int = 0,
   last_note: Text? = none,
@@ -48,19 +51,25 @@ fn Model.growth_to(self, watch: Watch, width: Int) -> Int {
   width - (@width_of(watch.baseline) else panic("a baseline stays in the sheet"))
 }
 
-fn Model.breaches(self) -> Int {
-  watch = @watch else return 0
-  @sheet.count(
-    ((number, width)) => number > watch.baseline and @growth_to(watch, width) >= watch.limit
-  )
+fn Model.unmarked(self) -> List<(Int, Int)> { @sheet.filter(row => not @marks.has(row.0)) }
+
+fn Model.breach_numbers(self) -> List<Int> {
+  watch = @watch else return []
+  @unmarked()
+    .filter(
+      ((number, width)) => number > watch.baseline and @growth_to(watch, width) >= watch.limit
+    )
+    .map(row => row.0)
 }
+
+fn Model.breaches(self) -> Int { @breach_numbers().size }
 
 fn Model.is_in_alarm(self) -> Bool { @watch is some(watch) and @breaches() > watch.signed_off }
 
-// These three return the outcome that the server should give.
+// These five return the outcome that the server should give.
 fn Model.set_watch(edit self, baseline: Int, limit: Int) -> Str {
   if @is_in_alarm() { return "in_alarm" }
-  if @width_of(baseline) is none { return "no_baseline" }
+  if @width_of(baseline) is none or @marks.has(baseline) { return "no_baseline" }
   @watch = Watch { baseline, limit }
   @watches_set += 1
   "200"
@@ -84,6 +93,27 @@ fn Model.sign_off(edit self, number: Int, count: Int, note: Str) -> Str {
   "200"
 }
 
+fn Model.mark(edit self, number: Int) -> Str {
+  if @width_of(number) is none { return "404" }
+  if @watch?.baseline == number { return "is_baseline" }
+  is_breach = @breach_numbers().has(number)
+  if is_breach and @is_in_alarm() { return "in_alarm" }
+
+  @marks.add(number)
+  if is_breach and @watch is some(watch) {
+    @watch = Watch { ..watch, signed_off: @breaches() }
+    @watches_set += 1
+  }
+
+  "200"
+}
+
+fn Model.unmark(edit self, number: Int) -> Str {
+  if @width_of(number) is none { return "404" }
+  @marks.retain(other => other != number)
+  "200"
+}
+
 fn outcome_of(reply: Reply) -> Text {
   if reply.status() == 409 { reply.text_at("error") } else { "{reply.status()}" }
 }
@@ -99,13 +129,15 @@ fn json_of(row: (Int, Int)?) -> Text {
 
 fn Model.expect_status(self, person: TestClient) {
   status = status_seen_by(person, "pier-1")
+  rows = @unmarked()
   is_gap = List.filled_by(8, n => {
-    @width_of(n) is none and @sheet.any(row => row.0 < n) and @sheet.any(row => row.0 > n)
+    @width_of(n) is none and rows.any(row => row.0 < n) and rows.any(row => row.0 > n)
   })
 
   expect status.int_at("readings") == @sheet.size
   expect status.int_at("missing") == is_gap.count(it => it)
-  expect status.json_at("latest") == json_of(@sheet.last())
+  expect status.json_at("latest") == json_of(rows.last())
+  expect status.json_at("spurious") == json.encode(@marks.keys().sorted())
 
   is_silent = @watch is not none and @hours_since_stored >= 2
   expect status.json_at("alarm") == "{@is_in_alarm()}" and status.json_at("silent") == "{is_silent}"
@@ -121,9 +153,9 @@ fn Model.expect_status(self, person: TestClient) {
     return
   }
 
-  widest_first = @sheet.filter(row => row.0 > watch.baseline).sorted_by(row => (-row.1, row.0))
+  widest_first = rows.filter(row => row.0 > watch.baseline).sorted_by(row => (-row.1, row.0))
   expect status.json_at("watch.peak") == json_of(widest_first.first())
-  expect status.int_at("watch.growth_mm") == @growth_to(watch, @sheet[@sheet.size - 1].1)
+  expect status.int_at("watch.growth_mm") == @growth_to(watch, rows[rows.size - 1].1)
   expect status.int_at("watch.breaches") == @breaches()
   expect status.int_at("watch.signed_off") == watch.signed_off
   expect status.int_at("watch.number") == @watches_set
@@ -162,6 +194,9 @@ fn check_history(steps: [Step]) {
           expect outcome_of(send_sign_off(admin, "pier-1", number, count, note))
             == model.sign_off(number, count, note)
         }
+        :mark(number) => expect outcome_of(send_mark(admin, "pier-1", number)) == model.mark(number)
+        :unmark(number) =>
+          expect outcome_of(send_unmark(admin, "pier-1", number)) == model.unmark(number)
         :wait_an_hour => {
           wait(1h)
           model.hours_since_stored += 1
@@ -189,6 +224,20 @@ test "a status agrees with its sheet, whatever loggers and engineers do" (steps:
 test "it agrees too when the history begins with a watch" (steps: Steps) {
   set_time_limit(120s)
   opening: List<Step> = [:upload([(1, 0), (4, 0)]), :watch(1, 1)]
+  check_history(opening + steps)
+}
+
+// Nor would many mark a peak or a signed-off breach.
+test "it agrees too when the history begins with marks and signed-off breaches" (steps: Steps) {
+  set_time_limit(120s)
+  opening: List<Step> = [
+    :upload([(0, 2), (1, 0), (2, 1), (3, 2)]),
+    :upload([(5, 2), (7, 0)]),
+    :mark(5),
+    :watch(1, 1),
+    :sign_off_all,
+  ]
+
   check_history(opening + steps)
 }
 
