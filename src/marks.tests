@@ -1,7 +1,9 @@
-import server/scenarios { power_loss, start, wait }
+import json
+import tasks
+import server/scenarios { TestClient, power_loss, start, wait }
 import ./scenes {
-  fit_gauge, is_conflict, send_batch, send_mark, send_sign_off, send_unmark, set_watch, signed_in,
-  status_seen_by, with_gauge, with_key,
+  fit_gauge, is_conflict, send_batch, send_mark, send_sign_off, send_unmark, series_seen_by,
+  set_watch, signed_in, status_seen_by, with_gauge, with_key,
 }
 
 with scenarios
@@ -135,5 +137,108 @@ test "a marked breach's sign-off doesn't cover the next breach, even if it's sen
     expect unmarked.int_at("watch.breaches") == 3 and unmarked.json_at("alarm") == "true"
     _ = send_sign_off(eve, "pier-1", 2, 3)
     expect set_watch(eve, "pier-1", 1, "9").int_at("watch.number") == 3
+  })
+}
+
+test "a mark that's repeated under its idempotency key gets its first reply, and changes nothing" {
+  with_gauge((eve, north) => {
+    _ = send_batch(north, "pier-1", [(2, "0.5"), (3, "0.45")])
+    _ = set_watch(eve, "pier-1", 1, "0.2")
+    keyed = eve.with_header("idempotency-key", "k")
+    first = send_mark(keyed, "pier-1", 2)
+    unmarked = send_unmark(eve, "pier-1", 2)
+    expect send_mark(keyed, "pier-1", 2).body == first.body
+    expect status_seen_by(eve, "pier-1").body == unmarked.body
+
+    // The repeat left a draft without reading 2, which this mustn't take up.
+    expect set_watch(eve, "pier-1", 1, "0.2").int_at("watch.peak.seq") == 2
+  })
+}
+
+// Pier-1 gets a series that takes several steps to read, and a watch whose peak is reading 60.
+fn watch_long_series(eve: TestClient, north: TestClient) {
+  _ = send_batch(north, "pier-1", [(60, "0.59"), (90, "0.55")])
+  _ = send_batch(north, "pier-1", List.filled_by(10, i => (10 * i + 10, "0.45")))
+  expect set_watch(eve, "pier-1", 1, "0.2").int_at("watch.peak.seq") == 60
+}
+
+test "marks, a watch and uploads that come at the same time all count" {
+  with_gauge((eve, north) => {
+    watch_long_series(eve, north)
+    _ = send_mark(eve, "pier-1", 100)
+    late = each(5, 95)
+    statuses = simulate(only: [], () => {
+      tasks.map_index(5, i => {
+        reply = match i {
+          0 => send_mark(eve, "pier-1", 60)
+          1 => send_mark(eve, "pier-1", 90)
+          2 => send_unmark(eve, "pier-1", 100)
+          3 => set_watch(eve, "pier-1", 1, "0.3")
+          else => send_batch(north, "pier-1", [(late, "0.5")])
+        }
+
+        reply.status()
+      })
+    })
+
+    expect statuses.all(status => status == 200)
+    status = status_seen_by(eve, "pier-1")
+    expect status.json_at("spurious") == "[60,90]" and status.int_at("watch.peak.seq") == late
+  })
+}
+
+test "of a mark and a watch on the same reading at the same time, just one succeeds" {
+  with_gauge((eve, north) => {
+    watch_long_series(eve, north)
+    (marked, set) = simulate(only: [], () => {
+      tasks.all(() => send_mark(eve, "pier-1", 60), () => set_watch(eve, "pier-1", 60, "0.2"))
+    })
+
+    expect (marked.status() == 200 and is_conflict(set, "no_baseline"))
+      or (set.status() == 200 and is_conflict(marked, "is_baseline"))
+  })
+}
+
+test "a breach that races with a mark and an old sign-off is never hidden by them" {
+  with_gauge((eve, north) => {
+    watch_long_series(eve, north)
+    _ = send_batch(north, "pier-1", [(55, "7.5")])
+    _ = send_sign_off(eve, "pier-1", 1, 1)
+    (marked, _) = simulate(only: [], () => {
+      tasks.all(
+        () => send_mark(eve, "pier-1", 55),
+        () => {
+          expect send_batch(north, "pier-1", [(5, "0.6")]).status() == 200
+          send_sign_off(eve, "pier-1", 1, 1)
+        },
+      )
+    })
+
+    expect marked.status() == 200 or is_conflict(marked, "in_alarm")
+    status = status_seen_by(eve, "pier-1")
+    expect status.json_at("alarm") == "true"
+    expect status.int_at("watch.peak.seq") == if marked.status() == 200 { 5 } else { 55 }
+  })
+}
+
+// This runs many times, with a crash, a power cut, a full disk or a failed sync at each write.
+test "whatever fails, an acknowledged mark or unmark is kept, and the peak follows the marks" {
+  set_time_limit(120s)
+  with_gauge((eve, north) => {
+    watch_long_series(eve, north)
+    _ = send_mark(eve, "pier-1", 90)
+    sheet = series_seen_by(eve, "pier-1")
+    (marked, unmarked) = simulate(() => {
+      tasks.all(() => send_mark(eve, "pier-1", 60), () => send_unmark(eve, "pier-1", 90))
+    })
+
+    power_loss()
+    start([])
+    status = status_seen_by(eve, "pier-1")
+    marks = json.decode<List<Int>>(status.json_at("spurious"))
+    if marked.end is :status(200) { expect marks.has(60) }
+    if unmarked.end is :status(200) { expect not marks.has(90) }
+    expect status.int_at("watch.peak.seq") == [60, 90, 10].first_where(seq => not marks.has(seq))
+    expect series_seen_by(eve, "pier-1") == sheet
   })
 }
