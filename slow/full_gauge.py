@@ -1,6 +1,6 @@
 #!/usr/bin/env python3
-"""Fills one gauge to its quota, downloads it and watches it. That takes about three minutes and
-1 GB of disk.
+"""Fills one gauge to its quota, downloads it, watches it and marks it. That takes about four minutes
+and 1 GB of disk.
 
 Usage: slow/full_gauge.py PROGRAM PORT"""
 import json
@@ -12,22 +12,28 @@ from concurrent.futures import ThreadPoolExecutor
 from pathlib import Path
 
 sys.path.insert(0, str(Path(__file__).resolve().parent.parent / "test"))
-from real_sockets import LARGEST_BATCH, call, fit_gauge, log_in, set_watch, start, upload, width_of
+from real_sockets import (
+    LARGEST_BATCH, call, fit_gauge, log_in, mark, set_watch, start, upload, width_of
+)
 
 QUOTA = 10_000_000
 
 
+def upload_until_done(requests, gauge, token):
+    key = fit_gauge(gauge, token)
+    seq = 0
+    while not all(request.done() for request in requests):
+        began = time.monotonic()
+        assert upload(gauge, key, [seq])[0] == 200
+        assert time.monotonic() - began < 2
+        seq += 1
+
+
 def check_watches(token):
     """Ten watches take longer than an upload may wait, so they mustn't hold the store meanwhile."""
-    key = fit_gauge("other", token)
     with ThreadPoolExecutor(10) as engineers:
         watches = [engineers.submit(set_watch, "full", token, n, QUOTA) for n in range(10)]
-        seq = 0
-        while not all(watch.done() for watch in watches):
-            began = time.monotonic()
-            assert upload("other", key, [seq])[0] == 200
-            assert time.monotonic() - began < 2
-            seq += 1
+        upload_until_done(watches, "other", token)
     assert sorted(watch.result()["watch"]["number"] for watch in watches) == list(range(1, 11))
     assert set_watch("full", token, 0, 1)["watch"]["breaches"] == QUOTA - 1
 
@@ -36,6 +42,25 @@ def check_watches(token):
     assert time.monotonic() - began < 0.25
     assert (status["readings"], status["missing"]) == (QUOTA, 0)
     assert status["watch"]["peak"]["seq"] == status["latest"]["seq"] == QUOTA - 1
+
+
+def check_marks(token):
+    """Each of the last ten marks is on the peak, and so has the whole series read again."""
+    call("/gauges/full/sign-off", {"watch": 11, "breaches": QUOTA - 1, "note": "Seen"}, token)
+    marks = list(range(QUOTA - 100, QUOTA))
+    with ThreadPoolExecutor(1) as engineer:
+        replies = [engineer.submit(mark, "full", token, n) for n in marks[:90] + marks[:89:-1]]
+        upload_until_done(replies, "another", token)
+    assert not any(reply.result()["alarm"] for reply in replies)
+
+    began = time.monotonic()
+    status = json.loads(call("/gauges/full/status", token=token))
+    unmarked = mark("full", token, QUOTA - 1, "DELETE")
+    assert time.monotonic() - began < 0.5
+    assert (status["readings"], status["missing"], status["spurious"]) == (QUOTA, 0, marks)
+    assert status["watch"]["peak"]["seq"] == status["latest"]["seq"] == QUOTA - 101
+    assert status["watch"]["breaches"] == QUOTA - 101
+    assert unmarked["watch"]["peak"]["seq"] == QUOTA - 1 and unmarked["alarm"]
 
 
 program, port = sys.argv[1:]
@@ -58,6 +83,7 @@ with tempfile.TemporaryDirectory() as folder:
         assert len(rows) == QUOTA
         assert all(row == f"{n},2027-03-01T08:00:00Z,{width_of(n)}" for n, row in enumerate(rows))
         check_watches(token)
+        check_marks(token)
     finally:
         server.kill()
         server.wait()

@@ -1,6 +1,6 @@
 #!/usr/bin/env python3
 """Tries the built server with what a simulation can't show: real half-closed sockets, real
-signals, the largest batches, and a watch on a long series."""
+signals, the largest batches, and a watch and marks on a long series."""
 import csv
 import http.client
 import io
@@ -202,6 +202,38 @@ def check_watch_during_uploads(token):
     assert status["watch"]["peak"]["seq"] == status["latest"]["seq"] == numbers[-1]
 
 
+def mark(gauge, token, seq, method="PUT"):
+    return json.loads(call(f"/gauges/{gauge}/spurious/{seq}", None, token, method, timeout=300))
+
+
+def check_marks_during_uploads(token):
+    """The peak is marked again and again, while odd numbers arrive late all over the series."""
+    global server
+    key = fit_gauge("marked", token)
+    for first in range(0, 600_000, 2 * LARGEST_BATCH):
+        assert upload("marked", key, range(first, first + 2 * LARGEST_BATCH, 2))[0] == 200
+    set_watch("marked", token, 0, 1_000_000)
+    peaks = list(range(599_990, 600_000, 2))
+    with ThreadPoolExecutor(4) as loggers:
+        batches = [range(first, 600_000, 120) for first in range(81, 120, 2)]
+        late = [loggers.submit(upload, "marked", key, batch) for batch in batches]
+        for seq in reversed(peaks):
+            assert mark("marked", token, seq)["watch"]["peak"]["seq"] != seq
+    assert all(sent.result()[0] == 200 for sent in late)
+    for seq in range(599_991, 600_000, 2):
+        mark("marked", token, seq)
+
+    server.kill()
+    server.wait()
+    server = start()
+    status = json.loads(call("/gauges/marked/status", token=token))
+    assert status["spurious"] == list(range(599_990, 600_000))
+    assert status["readings"] == len(numbers_in_sheet("marked", token)) == 400_000
+    assert status["watch"]["peak"]["seq"] == status["latest"]["seq"] == 599_989
+    assert status["missing"] == 200_000
+    assert mark("marked", token, 599_994, "DELETE")["watch"]["peak"]["seq"] == 599_994
+
+
 def log_in():
     return json.loads(call("/login", LOGIN))["token"]
 
@@ -217,6 +249,7 @@ if __name__ == "__main__":
         check_stop_during_uploads(admin_token, signal.SIGTERM)
         check_stops_during_downloads(admin_token)
         check_watch_during_uploads(admin_token)
+        check_marks_during_uploads(admin_token)
     finally:
         server.kill()
         server.wait()
