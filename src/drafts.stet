@@ -29,6 +29,11 @@ pub fn advance(
   marks: Marks,
   count: PageSize,
 ) -> Bool {
+  claim identical(state, State { ..old state, draft_tallies: state.draft_tallies })
+  claim if (old state).is_valid() and Tally(threshold, marks).is_true_of(state.readings, gauge) {
+    state.is_valid()
+  }
+
   var tally = tally_so_far(state, gauge, threshold, marks)
   tally.advance(state.readings, gauge, count)
   state.draft_tallies.put(gauge, tally)
@@ -43,11 +48,20 @@ pub fn finish(
   marks: Marks,
   count: PageSize,
 ) -> Tally {
+  claim identical(state, State { ..old state, draft_tallies: state.draft_tallies })
+  claim result.threshold == threshold and result.marks == marks and result.is_complete()
+  claim if (old state).is_valid() and Tally(threshold, marks).is_true_of(state.readings, gauge) {
+    state.is_valid() and result.is_true_of(state.readings, gauge)
+  }
+
   var tally = tally_so_far(state, gauge, threshold, marks)
 
   // The draft is complete, unless what stood in its way has only just gone.
   while not tally.is_complete() {
-    invariant if state.is_valid() { tally.is_true_of(state.readings, gauge) }
+    invariant tally.threshold == threshold and tally.marks == marks
+    invariant if state.is_valid() and Tally(threshold, marks).is_true_of(state.readings, gauge) {
+      tally.is_true_of(state.readings, gauge)
+    }
 
     tally.advance(state.readings, gauge, count)
   }

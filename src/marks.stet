@@ -9,6 +9,7 @@ import ./series { Marks, PageSize, Seq, max_marks }
 import ./state { database, State }
 import ./statuses { status_of }
 import ./uploads { Quota }
+import ./watches { adds_mark }
 
 pub fn add_routes(edit router: http.Router<Text>) {
   router.with(http.Options { time_limit: drafts.time_limit }, group => {
@@ -40,17 +41,48 @@ fn draft(edit state: State, gauge: Str, seq: Seq, count: PageSize) -> Bool {
 }
 
 fn mark(edit state: State, gauge: Str, seq: Seq, count: PageSize) {
+  claim changes_only_statuses(old state, state, gauge)
+  claim if succeeds and (old state).is_valid() { state.is_valid() }
+  claim if (old state).marks_of(gauge).has(seq) {
+    succeeds and identical(state, old state)
+  } else if succeeds {
+    adds_mark((old state).marks_of(gauge), state.marks_of(gauge), seq)
+  }
+
+  // A new mark is refused for just these reasons.
+  claim if not (old state).marks_of(gauge).has(seq) {
+    row = (old state).readings.row((gauge, seq))
+    is_needed = (old state).watches.row(gauge) is some(was)
+      and (seq == was.tally.threshold.baseline_seq
+        or (was.is_in_alarm()
+          and seq > was.tally.threshold.baseline_seq
+          and was.tally.threshold.is_breach(row)))
+    fails == (row is none or is_needed or (old state).marks_of(gauge).size == 100)
+  }
+
+  // It neither ends an alarm nor starts one, and leaves no sign-off over for a later breach.
+  claim if succeeds and (old state).watches.row(gauge) is some(was) {
+    state.watches.row(gauge) is some(watch)
+      and watch.tally.breaches - watch.signed_off == was.tally.breaches - was.signed_off
+  }
+
   if state.marks_of(gauge).has(seq) { return }
 
   marks = marks_with(state, gauge, seq)
   if state.watches.get(gauge) is some(was) {
-    peak = if was.tally.peak?.seq == seq {
-      drafts.finish(edit state, gauge, was.tally.threshold, marks, count).peak
-    } else {
-      was.tally.peak
+    spec var redone = was.tally
+    var peak = was.tally.peak
+    if peak?.seq == seq {
+      tally = drafts.finish(edit state, gauge, was.tally.threshold, marks, count)
+      spec redone = tally
+      peak = tally.peak
     }
 
     watch = was.without(seq, stored_reading(state, gauge, seq), marks, peak)
+    prove if (old state).is_valid() { watch.tally.is_true_of(state.readings, gauge) } by {
+      watches.marking(was.tally, watch.tally, redone, seq, state.readings, gauge)
+    }
+
     state.watches.put(gauge, watch)
     state.watches_set.put(gauge, watch.number)
   }
@@ -60,6 +92,10 @@ fn mark(edit state: State, gauge: Str, seq: Seq, count: PageSize) {
 
 // Returns the gauge's marks with one more. Fails if that reading can't be marked.
 fn marks_with(state: State, gauge: Str, seq: Seq) -> Marks {
+  claim if succeeds and not state.marks_of(gauge).has(seq) {
+    adds_mark(state.marks_of(gauge), result, seq)
+  }
+
   reading = stored_reading(state, gauge, seq)
   watch = state.watches.get(gauge)
   if watch?.tally.threshold.baseline_seq == seq {
@@ -90,14 +126,44 @@ fn delete_mark(caller: SignedIn<Text>, request: Request, gauge: Str, seq: Seq) -
 }
 
 fn unmark(edit state: State, gauge: Str, seq: Seq) {
-  reading = stored_reading(state, gauge, seq)
+  claim changes_only_statuses(old state, state, gauge)
+  claim if succeeds and (old state).is_valid() { state.is_valid() }
+  claim fails == ((old state).readings.row((gauge, seq)) is none)
+  claim if succeeds and (old state).marks_of(gauge).has(seq) {
+    adds_mark(state.marks_of(gauge), (old state).marks_of(gauge), seq)
+  } else {
+    identical(state, old state)
+  }
+
+  _ = stored_reading(state, gauge, seq)
   if not state.marks_of(gauge).has(seq) { return }
 
   marks: Marks = state.marks_of(gauge).filter(other => other != seq)
-  _ = state.watches.update(gauge, watch => watch.tally.add_unmarked(seq, reading, marks))
+  _ = state.watches.update(
+    gauge,
+    watch => watch.tally.add_unmarked(state.readings, gauge, seq, marks),
+  )
   state.marks.put(gauge, marks)
 }
 
 fn stored_reading(state: State, gauge: Str, seq: Seq) -> series.Reading {
   error.found(state.readings.get((gauge, seq)))
+}
+
+// Nothing changes that a sheet or an acknowledgment is made from, nor another gauge's status.
+spec fn changes_only_statuses(before: State, after: State, gauge: Str) -> Bool {
+  same_tables = identical(after, State {
+    ..before,
+    watches: after.watches,
+    watches_set: after.watches_set,
+    marks: after.marks,
+    draft_tallies: after.draft_tallies,
+  })
+
+  same_tables and every other: Text {
+    if other != gauge {
+      after.marks.row(other) == before.marks.row(other)
+        and after.watches.row(other) == before.watches.row(other)
+    }
+  }
 }

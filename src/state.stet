@@ -131,13 +131,15 @@ pub State is saved_state.Stored {
   }
 }
 
-// Every watch agrees with all of its gauge's readings, and has the last number that was given out.
-// Every draft agrees with the readings that it has reached.
+// Every watch agrees with all of its gauge's readings and marks, and has the last number that was
+// given out. Every draft agrees with the readings that it has reached. Only stored readings are
+// marked.
 pub spec fn State.is_valid(self) -> Bool {
   watches_agree = every gauge: Text {
     if @watches.row(gauge) is some(watch) {
       watch.tally.through == series.last_seq
         and watch.tally.is_true_of(@readings, gauge)
+        and watch.tally.marks == @marks_of(gauge)
         and @watches_set.row(gauge) == some(watch.number)
     }
   }
@@ -146,7 +148,11 @@ pub spec fn State.is_valid(self) -> Bool {
     if @draft_tallies.row(gauge) is some(tally) { tally.is_true_of(@readings, gauge) }
   }
 
-  watches_agree and drafts_agree
+  marks_are_stored = every gauge: Text, seq: Int {
+    if @marks_of(gauge).has(seq) { @readings.row((gauge, seq)) is not none }
+  }
+
+  watches_agree and drafts_agree and marks_are_stored
 }
 
 // That covers a new server, and the data of a release from before watches.
@@ -154,6 +160,7 @@ pub proof fn is_valid_without_watches(state: State) {
   require identical(state, State {
     ..state,
     watches: State {}.watches,
+    marks: State {}.marks,
     draft_tallies: State {}.draft_tallies,
   })
 

@@ -75,6 +75,18 @@ fn list(_: SignedIn<Text>, request: Request, wanted: Wanted) -> StatusPage {
 pub fn status_of(state: State, name: Str, now: Moment) -> Status {
   claim fails == (state.gauges.row(name) is none)
   claim if succeeds { result.readings == series.series_size(state.readings, name) }
+  claim if succeeds { result.spurious == state.marks_of(name) }
+
+  // The latest is the unmarked reading with the highest number, if there's any.
+  claim if succeeds and result.latest is some(latest) {
+    state.readings.row((name, latest.seq)) is not none and not result.spurious.has(latest.seq)
+  }
+
+  claim every seq: Int {
+    if succeeds and state.readings.row((name, seq)) is not none and not result.spurious.has(seq) {
+      result.latest is some(latest) and seq <= latest.seq
+    }
+  }
 
   // What's shown of a watch is what's stored, and no breach is left out of the alarm.
   claim if succeeds {

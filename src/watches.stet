@@ -38,7 +38,7 @@ pub fn Tally.is_complete(self) -> Bool { @through == series.last_seq }
 // Goes on through up to `count` more readings.
 pub fn Tally.advance(edit self, readings: Readings, gauge: Str, count: series.PageSize) {
   claim if (old self).is_true_of(readings, gauge) { @is_true_of(readings, gauge) }
-  claim @threshold == old @threshold
+  claim @threshold == old @threshold and @marks == old @marks
 
   spec was_true = @is_true_of(readings, gauge)
   spec start = self
@@ -53,6 +53,7 @@ pub fn Tally.advance(edit self, readings: Readings, gauge: Str, count: series.Pa
 
   for i, ((_, seq), reading) in page {
     invariant @threshold == start.threshold
+      and @marks == start.marks
       and @through == (if page.size < count { series.last_seq } else { page[count - 1].0.1 })
     invariant if was_true { @lacks_only(numbers[i..], readings, gauge) }
 
@@ -64,16 +65,18 @@ pub fn Tally.advance(edit self, readings: Readings, gauge: Str, count: series.Pa
   }
 }
 
-// `stored` has the numbers that an upload has just added to `readings`. Those past `through` are
-// left for `advance` to find.
+// `stored` has the numbers that an upload has just added to `readings`, or one that's just been
+// unmarked. Those past `through` are left for `advance` to find.
 pub fn Tally.add_stored(edit self, readings: Readings, gauge: Str, stored: [Int]) {
   claim if is_distinct(stored) and (old self).lacks_only(stored, readings, gauge) {
     @is_true_of(readings, gauge)
   }
 
   claim @threshold == old @threshold and @through == old @through and @breaches >= old @breaches
+  claim @marks == old @marks
   claim every seq in stored {
     if @threshold.baseline_seq < seq <= @through
+        and not @marks.has(seq)
         and @threshold.is_breach(readings.row((gauge, seq))) {
       @breaches > old @breaches
     }
@@ -86,7 +89,7 @@ pub fn Tally.add_stored(edit self, readings: Readings, gauge: Str, stored: [Int]
 
     spec before = self
     if @threshold.baseline_seq < seq <= @through {
-      reading = readings.get((gauge, seq)) else panic("it has just been stored")
+      reading = readings.get((gauge, seq)) else panic("its reading is stored")
       @add(seq, reading)
       prove if was_true { @lacks_only(stored[i + 1..], readings, gauge) } by {
         adding(before, self, stored, i, reading, readings, gauge)
@@ -100,9 +103,16 @@ pub fn Tally.add_stored(edit self, readings: Readings, gauge: Str, stored: [Int]
 }
 
 // Counts a reading again. `marks` are the gauge's marks without it.
-pub fn Tally.add_unmarked(edit self, seq: Seq, reading: Reading, take marks: Marks) {
+pub fn Tally.add_unmarked(edit self, readings: Readings, gauge: Str, seq: Seq, take marks: Marks) {
+  claim if (old self).is_true_of(readings, gauge) and adds_mark(marks, old @marks, seq) {
+    @is_true_of(readings, gauge)
+  }
+
+  claim @threshold == old @threshold and @through == old @through and @breaches >= old @breaches
+  claim @marks == marks
+
   @marks = marks
-  if seq > @threshold.baseline_seq { @add(seq, reading) }
+  @add_stored(readings, gauge, [seq])
 }
 
 // Each reading has to be added once, in any order.
@@ -142,6 +152,8 @@ pub fn Watch.carries_on_from(self, earlier: Watch) -> Bool {
 // Returns this watch once a reading has been marked, which leaves the gauge with `marks` and
 // `peak`. If it's a breach, it has to have been signed off.
 pub fn Watch.without(self, seq: Seq, reading: Reading, marks: Marks, peak: Peak?) -> Watch {
+  require marks.size == @tally.marks.size + 1
+
   tally = Tally { ..@tally, marks, peak }
   if not tally.threshold.is_breached_by(seq, reading) { return Watch { ..self, tally } }
 
@@ -173,8 +185,8 @@ pub type Note = Text where not it.is_blank() and it.size <= 500, "must be 1 to 5
 // `by` is a name and not an id, so that it outlasts the account.
 pub data SignOff is Json { by: Text, at: Moment, note: Note }
 
-// Whether this tally says just what the gauge's stored readings do. It's about them alone, and so
-// can't depend on how they arrived.
+// Whether this tally says just what the gauge's stored readings do, apart from the marked ones.
+// It's about them alone, and so can't depend on how they arrived or were marked.
 pub spec fn Tally.is_true_of(self, readings: Readings, gauge: Str) -> Bool {
   @lacks_only([], readings, gauge)
 }
@@ -185,25 +197,32 @@ pub spec fn Tally.lacks_only(self, pending: [Int], readings: Readings, gauge: St
   has_baseline = readings.row((gauge, baseline)) is some(reading)
     and reading.width_mm == @threshold.baseline_mm
     and baseline <= @through
+    and not @marks.has(baseline)
 
-  counts_breaches = @breaches == range_list(baseline + 1, @through + 1).count(seq => {
-    not pending.has(seq) and @threshold.is_breach(readings.row((gauge, seq)))
-  })
+  counts_breaches = @breaches == range_list(baseline + 1, @through + 1)
+    .count(seq => { not pending.has(seq) and @counts(seq, readings, gauge) })
 
   peak_is_stored = if @peak is some(peak) {
-    baseline < peak.seq <= @through and readings.row((gauge, peak.seq)) == some(peak.reading)
+    baseline < peak.seq <= @through
+      and not @marks.has(peak.seq)
+      and readings.row((gauge, peak.seq)) == some(peak.reading)
   }
 
   // No reading is wider than the peak, or as wide with a lower number.
   peak_is_widest = every seq: Int {
     if baseline < seq <= @through
         and not pending.has(seq)
+        and not @marks.has(seq)
         and readings.row((gauge, seq)) is some(other) {
       @peak is some(peak) and peak.is_at_least(seq, other)
     }
   }
 
   has_baseline and counts_breaches and peak_is_stored and peak_is_widest
+}
+
+spec fn Tally.counts(self, seq: Int, readings: Readings, gauge: Str) -> Bool {
+  not @marks.has(seq) and @threshold.is_breach(readings.row((gauge, seq)))
 }
 
 pub spec fn Threshold.is_breach(self, row: Reading?) -> Bool {
@@ -220,10 +239,12 @@ pub spec fn is_distinct(numbers: [Int]) -> Bool {
 
 // Whether this is `before` with one more reading.
 spec fn Tally.follows(self, before: Tally, seq: Int, reading: Reading) -> Bool {
-  keeps_peak = before.peak is some(peak) and peak.is_at_least(seq, reading)
+  is_marked = before.marks.has(seq)
+  keeps_peak = is_marked or (before.peak is some(peak) and peak.is_at_least(seq, reading))
   @threshold == before.threshold
     and @through == before.through
-    and @breaches == before.breaches + Int(@threshold.is_breach(reading))
+    and @marks == before.marks
+    and @breaches == before.breaches + Int(not is_marked and @threshold.is_breach(reading))
     and if keeps_peak {
       @peak == before.peak
     } else {
@@ -252,8 +273,8 @@ proof fn adding(
   count_differs_at(
     range_list(first, before.through + 1),
     numbers[i] - first,
-    seq => not numbers[i..].has(seq) and before.threshold.is_breach(readings.row((gauge, seq))),
-    seq => not numbers[i + 1..].has(seq) and before.threshold.is_breach(readings.row((gauge, seq))),
+    seq => not numbers[i..].has(seq) and before.counts(seq, readings, gauge),
+    seq => not numbers[i + 1..].has(seq) and before.counts(seq, readings, gauge),
   )
 }
 
@@ -292,4 +313,44 @@ pub proof fn storing(tally: Tally, stored: [Int], before: Readings, after: Readi
   }
 
   claim tally.lacks_only(stored, after, gauge)
+}
+
+// Whether `more` has the numbers in `fewer`, and `seq` besides.
+pub spec fn adds_mark(fewer: [Int], more: [Int], seq: Int) -> Bool {
+  not fewer.has(seq) and every other: Int { more.has(other) == (fewer.has(other) or other == seq) }
+}
+
+// A mark takes at most its own reading from the count. The peak stays unless it's the one marked,
+// and then it's that of any true tally with the new marks.
+pub proof fn marking(
+  before: Tally,
+  after: Tally,
+  redone: Tally,
+  seq: Seq,
+  readings: Readings,
+  gauge: Str,
+) {
+  require before.is_true_of(readings, gauge), before.is_complete()
+  require adds_mark(before.marks, after.marks, seq), seq != before.threshold.baseline_seq
+  require after.threshold == before.threshold, after.is_complete()
+  require after.breaches
+    == before.breaches
+      - Int(seq > before.threshold.baseline_seq and before.counts(seq, readings, gauge))
+  require if before.peak?.seq == seq {
+    redone.is_true_of(readings, gauge) and after == Tally { ..redone, breaches: after.breaches }
+  } else {
+    after.peak == before.peak
+  }
+
+  claim after.is_true_of(readings, gauge)
+
+  first = before.threshold.baseline_seq + 1
+  if seq >= first {
+    count_differs_at(
+      range_list(first, before.through + 1),
+      seq - first,
+      other => before.counts(other, readings, gauge),
+      other => after.counts(other, readings, gauge),
+    )
+  }
 }
