@@ -103,4 +103,5 @@
 - Marking a breach lowers `signed_off` along with `breaches`, so the next breach still raises the alarm.
   The watch keeps its terms, and the time that its silence counts from.
 - An unmarked breach counts as a new one, so it raises the alarm even if it was once signed off.
+- A number in a mark's path may have a sign or leading zeros, so `04` is reading 4.
 - Who marked a reading, and when, isn't kept.

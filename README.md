@@ -52,6 +52,8 @@ the batch. A replacement logger has to count on from its gauge's last number.
 | `PUT /gauges/:gauge/watch` | engineer, admin | Sets `{baseline_seq, limit_mm, silent_after_s}`, unless the gauge is in alarm |
 | `DELETE /gauges/:gauge/watch` | engineer, admin | Removes the watch, unless the gauge is in alarm |
 | `POST /gauges/:gauge/sign-off` | engineer, admin | Signs off `{watch, breaches, note}` |
+| `PUT /gauges/:gauge/spurious/:seq` | engineer, admin | Marks a stored reading as spurious, so that the status ignores it |
+| `DELETE /gauges/:gauge/spurious/:seq` | engineer, admin | Removes that mark |
 | `GET /gauges` | engineer, admin | 200 gauges. Pass its `next` as `?from=` for more |
 | `POST /gauges` | admin | Registers `{name, bridge, logger}` |
 | `PUT /gauges/:gauge` | admin | Changes `{bridge, logger}` |
@@ -75,15 +77,15 @@ Watch a gauge for 0.2 mm of growth over its reading 1, and for a day without a n
     curl -X PUT 127.0.0.1:8080/gauges/pier-1/watch -H "Authorization: Bearer $TOKEN" \
       --json '{"baseline_seq": 1, "limit_mm": 0.2, "silent_after_s": 86400}'
 
-The baseline has to be a stored reading, or the reply is 409 `no_baseline`. From then on, ask which
-gauges are in alarm or silent:
+The baseline has to be a stored reading that isn't marked, or the reply is 409 `no_baseline`. From
+then on, ask which gauges are in alarm or silent:
 
     curl '127.0.0.1:8080/statuses?attention=true' -H "Authorization: Bearer $TOKEN"
 
 Once the logger has sent reading 3 at 0.65 mm, that has:
 
     {"statuses": [{
-      "name": "pier-1", "bridge": "Mill Lane", "readings": 2, "missing": 1,
+      "name": "pier-1", "bridge": "Mill Lane", "readings": 2, "missing": 1, "spurious": [],
       "latest": {"seq": 3, "taken_at": "2027-01-07T10:00:00Z", "width_mm": 0.65},
       "last_stored_at": "2027-01-07T10:00:04.120Z",
       "watch": {
@@ -94,7 +96,10 @@ Once the logger has sent reading 3 at 0.65 mm, that has:
       "alarm": true, "silent": false, "last_sign_off": null
     }], "next": null}
 
-- `missing` counts the numbers that are absent between the lowest and the highest, which `latest` has.
+- `spurious` has the marked numbers, in rising order. `latest`, `growth_mm`, `peak` and `breaches`
+  leave those readings out, but `readings` counts them.
+- `missing` counts the numbers that were never stored, between the lowest and highest unmarked readings.
+  `latest` is the highest, or null if there's none.
 - `last_stored_at` is the server's time when an upload last stored a reading. It's null if none has
   since this service began to record it.
 - A reading's growth is its width minus the baseline's, and `growth_mm` is the latest's.
@@ -114,6 +119,25 @@ The reply is the status, whose `last_sign_off` has `{by, at, note}`. If another 
 it's still in alarm. A count that's already signed off changes nothing. It's 409 `stale` if that isn't
 the current watch, or the count exceeds `breaches`.
 
+## Marking a spurious reading
+
+If reading 3 came from a knock, mark it. To have it count again, unmark it:
+
+    curl -X PUT 127.0.0.1:8080/gauges/pier-1/spurious/3 -H "Authorization: Bearer $TOKEN"
+    curl -X DELETE 127.0.0.1:8080/gauges/pier-1/spurious/3 -H "Authorization: Bearer $TOKEN"
+
+Each returns the status, and is safe to repeat. The reading stays in the sheet, and its logger is told
+nothing different. Anything but a stored reading's number is 404, and a mark may get 409:
+
+- `is_baseline`, for the current watch's baseline.
+- `too_many_marks`, if the gauge already has 100.
+- `in_alarm`, for a breach while the gauge is in alarm. Only a sign-off ends an alarm, so **sign off
+  first, and then mark.**
+
+Marking a breach takes one from both `breaches` and `signed_off`, and gives the watch its next `number`.
+So a sign-off of the old count is `stale`, and can't clear a breach that comes later. Unmarking a breach
+raises the alarm again. Marking the peak has the series read again, which takes seconds on a full gauge.
+
 ## Taking back a stolen admin's account
 
 1. Restart the server with a new `ADMIN_PASSWORD`, and an `ADMIN_NAME` that no admin or engineer has
@@ -126,8 +150,9 @@ the current watch, or the count exceeds `breaches`.
    - `GET /loggers`: a key whose `key_issued_at` is after the theft may be the thief's. Replace it, or
      revoke it if the logger isn't yours. A logger that isn't listed needs a new key.
    - `GET /gauges`: put right each `logger` and `bridge` with `PUT /gauges/:gauge`.
-   - `GET /statuses`: the thief may have signed off breaches, or changed or removed a watch. Setting
-     the watch again on its proper terms counts its breaches afresh, with none signed off.
+   - `GET /statuses`: the thief may have marked or unmarked readings, signed off breaches, or changed or
+     removed a watch. Put `spurious` right first. Then setting the watch again on its proper terms
+     counts its breaches afresh, with none signed off.
 4. Have an inspector look at the sheets of the gauges that the thief could upload to. Readings and
    gauges can't be removed, so register a gauge again under a new name if its series is spoiled.
 
@@ -162,21 +187,28 @@ the current watch, or the count exceeds `breaches`.
   rising order. It leaves one out only if the page is full and that reading comes later.
 - A page is sent only if, after it was read, the server found that its caller was still signed in.
 - After every change, each watch's `breaches` and `peak` are exactly those that its baseline and limit
-  give for its gauge's stored readings, however those arrived, even while it was being set.
+  give for its gauge's unmarked readings, in whatever order uploads and marks came, even while it was
+  being set. Its baseline is never marked, and only stored readings are.
 - An upload that stores a breach leaves its gauge in alarm, whatever had been signed off.
 - No route removes or replaces a watch that's in alarm, or lowers its count of breaches.
+- No route lowers a watch's count of breaches without giving it a higher number.
 - No route raises `signed_off` unless the gauge's last sign-off has that change's time, or raises it
   past the breaches that were there before. A sign-off clears no more than the count that was sent,
   and only of the watch that was named.
-- A watch gets the number after the last that's on record for its gauge, and begins with nothing signed
-  off. That the record outlasts a watch's removal is only tested.
+- A watch that's set gets the number after the last that's on record for its gauge, and begins with
+  nothing signed off. That the record outlasts a watch's removal is only tested.
+- Marking or unmarking adds or removes just that number. It changes no reading, gauge, key or
+  `last_stored_at`, and no other gauge's marks or watch. Repeating either changes nothing.
+- The service's own code refuses a new mark for just the four reasons above, and an unmark only if the
+  reading isn't stored. Which code each refusal gets is only tested.
+- A mark leaves as many breaches waiting for a sign-off as there were, so it never ends an alarm.
 - An upload that stores nothing changes nothing that a status is made from. One that stores a reading
   sets its own gauge's `last_stored_at`, and leaves other gauges' times and watches alone.
 - A status has the stored count of readings, and its watch's stored number, `breaches`, `signed_off`
-  and peak's number. `alarm` is true exactly when those breaches exceed `signed_off`. The ends that it
-  finds for a series are its lowest and highest numbers.
+  and peak's number. `alarm` is true exactly when those breaches exceed `signed_off`. Its `spurious`
+  is the stored marks, and its `latest` has the highest unmarked number, or is null if there's none.
 
-The five rules that begin "No route" are also **checked on every change,** as the server runs.
+The six rules that begin "No route" are also **checked on every change,** as the server runs.
 
 **Only tested,** where those proofs stop:
 
@@ -198,12 +230,13 @@ The five rules that begin "No route" are also **checked on every change,** as th
   stays out after a restart or a power cut. src/admins.tests compares generated histories with a plain
   list.
 - Noticing that a session has ended, which stops its downloads and nobody else's.
-- The rest of a status: `missing`, `latest`, `growth_mm`, `silent`, a sign-off's author and note, and
-  writing it as JSON. So are the filters and paging, and reading a watch or a sign-off from a request,
-  and accepting each one that's allowed.
-- Watches and sign-offs survive restarts and faults as readings do.
-- Uploads go on while watches are set on a full gauge, and its status is still quick. That's in
-  slow/full_gauge.py.
+- The rest of a status: `missing`, `growth_mm`, `silent`, the order of `spurious`, the widths and times
+  of `latest` and `peak`, a sign-off's author and note, and writing it as JSON. So are the filters and
+  paging, and reading a watch, a sign-off or a mark from a request, and accepting each watch and
+  sign-off that's allowed.
+- Watches, sign-offs and marks survive restarts and faults as readings do.
+- Uploads go on while watches are set and readings are marked on a full gauge, and its status is still
+  quick. That's in slow/full_gauge.py.
 - Who may use each route, and that no other reply tells a logger or a stranger about another gauge.
 - The other limits. The tests reach a small quota, and slow/full_gauge.py fills a gauge to the real one and
   downloads it.
@@ -211,4 +244,4 @@ The five rules that begin "No route" are also **checked on every change,** as th
 src/model.tests also compares the whole server with a plain list, over generated uploads, changes of
 keys and loggers, and restarts. src/bad_readings.tests compares generated batches with the same ones
 sent without their bad readings. src/watch_model.tests works out each status afresh from its sheet,
-over generated uploads, watches, sign-offs and restarts.
+over generated uploads, watches, sign-offs, marks and restarts.

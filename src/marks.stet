@@ -107,8 +107,7 @@ fn marks_with(state: State, gauge: Str, seq: Seq) -> Marks {
     fail error.conflict("a gauge may have at most {max_marks} marks", code: "too_many_marks")
   }
 
-  // Only a sign-off ends an alarm. It records a count, so any of the breaches may be the unseen
-  // one.
+  // Only a sign-off ends an alarm. It records just a count, so any breach may be an unseen one.
   if watch is some(set) and set.is_in_alarm() and set.tally.threshold.is_breached_by(seq, reading) {
     fail alarms.in_alarm()
   }
