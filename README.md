@@ -158,7 +158,10 @@ raises the alarm again. Marking the peak has the series read again, which takes 
 
 ## What's proved, and what's tested
 
-**Proved,** taking the store library's word for how its tables behave and who a change is made for:
+**Proved,** taking the store library's word for how its tables behave and who a change is made for. The
+rules that begin "No route" are also **checked on every change,** as the server runs.
+
+Uploads:
 
 - An accepted upload gives the gauge in its path the union of its numbers and those of all the batch's
   good readings. A new number gets the first good value that was sent for it, and other gauges are
@@ -177,38 +180,46 @@ raises the alarm again. Marking the peak has the series read again, which takes 
   quota. So a full gauge still acknowledges a resend. The store may refuse too, as on a full disk.
 - A caller who isn't the gauge's logger gets the same refusal whether or not the gauge exists, and
   whatever it holds.
+
+Access and sheets:
+
 - No route changes or removes a stored reading, or removes a gauge.
 - No route adds a reading unless its caller has the key that's on record for that gauge's logger.
 - No route changes a gauge, or which key is on record for a logger, unless its caller has the admin's
   role. package.stet keeps routes from giving anyone a role.
-- The role that's worked out for a new admin is higher than that of every account it's compared with.
-  Comparing it with all of them, and refusing a removal without a higher role, are only tested.
+- A new admin's rank is worked out to be above that of every account that was found. Finding them all,
+  and letting only a higher rank remove an admin, are only tested.
 - Each page that's read for a sheet has only that gauge's stored readings in the range asked for, in
   rising order. It leaves one out only if the page is full and that reading comes later.
 - A page is sent only if, after it was read, the server found that its caller was still signed in.
-- After every change, each watch's `breaches` and `peak` are exactly those that its baseline and limit
-  give for its gauge's unmarked readings, in whatever order uploads and marks came, even while it was
-  being set. Its baseline is never marked, and only stored readings are.
+
+Watches, marks and statuses:
+
+- Every change keeps each watch's `breaches` and `peak` exactly what its baseline and limit give for
+  its gauge's unmarked readings. That holds in whatever order uploads and marks come, even while the
+  watch is being set.
+- Only a stored reading is ever marked, and never the current watch's baseline.
 - An upload that stores a breach leaves its gauge in alarm, whatever had been signed off.
 - No route removes or replaces a watch that's in alarm, or lowers its count of breaches.
 - No route lowers a watch's count of breaches without giving it a higher number.
-- No route raises `signed_off` unless the gauge's last sign-off has that change's time, or raises it
-  past the breaches that were there before. A sign-off clears no more than the count that was sent,
-  and only of the watch that was named.
+- No route raises `signed_off` without a sign-off on record for that gauge and moment, and none raises
+  it past the breaches that were already there.
+- A sign-off has to name its gauge's current watch, and clears no more of its breaches than the count
+  that was sent.
 - A watch that's set gets the number after the last that's on record for its gauge, and begins with
   nothing signed off. That the record outlasts a watch's removal is only tested.
 - Marking or unmarking adds or removes just that number. It changes no reading, gauge, key or
   `last_stored_at`, and no other gauge's marks or watch. Repeating either changes nothing.
-- The service's own code refuses a new mark for just the four reasons above, and an unmark only if the
-  reading isn't stored. Which code each refusal gets is only tested.
+- Once its turn comes, a new mark is refused for just four reasons: the reading isn't stored, it's the
+  baseline, the gauge has 100 marks, or it's a breach during an alarm. An unmark is refused for just
+  the first. Which code each refusal gets is only tested. Either can still fail if the store refuses
+  it, or after five minutes in the queue that all gauges' marks and watches share.
 - A mark leaves as many breaches waiting for a sign-off as there were, so it never ends an alarm.
 - An upload that stores nothing changes nothing that a status is made from. One that stores a reading
   sets its own gauge's `last_stored_at`, and leaves other gauges' times and watches alone.
 - A status has the stored count of readings, and its watch's stored number, `breaches`, `signed_off`
   and peak's number. `alarm` is true exactly when those breaches exceed `signed_off`. Its `spurious`
   is the stored marks, and its `latest` has the highest unmarked number, or is null if there's none.
-
-The six rules that begin "No route" are also **checked on every change,** as the server runs.
 
 **Only tested,** where those proofs stop:
 
@@ -234,6 +245,8 @@ The six rules that begin "No route" are also **checked on every change,** as the
   of `latest` and `peak`, a sign-off's author and note, and writing it as JSON. So are the filters and
   paging, and reading a watch, a sign-off or a mark from a request, and accepting each watch and
   sign-off that's allowed.
+- Marking and unmarking leave the watch's terms as they were, and unmarking a breach raises the alarm.
+  Marks stay when a gauge's watch, logger or bridge changes.
 - Watches, sign-offs and marks survive restarts and faults as readings do.
 - Uploads go on while watches are set and readings are marked on a full gauge, and its status is still
   quick. That's in slow/full_gauge.py.
