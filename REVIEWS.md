@@ -46,3 +46,59 @@ NOTES.md or README.md allows each of these, but they could hurt a user.
 - **Should the steps for a stolen account include a sign-off?** If the thief signed off a real breach
   and marked it, then unmarking it raises the alarm. README.md's next step, setting the watch again,
   is then 409 `in_alarm` until someone signs off.
+
+## 2027-01-07, a second look at the same code (066013a)
+
+Two small bugs, both in what an admin is told. No lost reading, wrong sheet or wrong status was found.
+The code hasn't changed, so the bug and the questions above are still open.
+
+### Tried, on the built program
+
+- Half-closed uploads that were pipelined, in HTTP/1.0, sent with `Expect: 100-continue`, trickled in
+  over minutes, or slow to read their reply. Entries with huge exponents, deep nesting or 100,000 fields.
+- Odd names and passwords, 150 racing keys for one logger, racing password changes, logins that race
+  with a removal, the ten-minute password rule, and uploads during a flood of wrong keys and passwords.
+- 5,000 gauges with 12 million readings in 256 MB. Twelve downloads of 9.9 million readings at once, 48
+  shorter ones at once, and downloads as slow as 8 KB/s. Every sheet was whole.
+- Forty kills and shutdowns during interleaved, resent batches, and ten more kills during startup. Every
+  acknowledged reading was kept, and none was acknowledged as stored twice.
+- Data files that were damaged, cut short, missing or linked, and writes that fail for lack of room.
+  Each gave an error or the right answer. The first release's data opens with the same sheet, and that
+  release refuses today's data.
+
+### Bugs
+
+1. **Every ordinary restart warns that the admin's name gives no working admin.**
+   - Input: start with `ADMIN_NAME=admin` and a password, as README.md shows. Stop the server, and start
+     it with the same command.
+   - Right answer: no warning, as in the first release (4a27421), since `admin` is a working admin.
+     README.md's steps for a stolen account say that a warning means "you need another" name.
+   - What it did: it logged "WARNING: no working admin has the admin's name. A member has it or once had
+     it, so it isn't added again. To add an admin, give a new name". Yet `admin` could log in and
+     register gauges. The same happens to a later admin from their second start on, and the line is
+     word for word the one for a name that an engineer really has taken.
+
+2. **A key that has just stored a reading is listed as never used, and stays so after a kill.**
+   - Input: issue a key, upload one reading with it, and call `GET /loggers` 30 s later. Then kill the
+     server, start it again, and call that again.
+   - Right answer: `key_last_used_at` is the time of the upload. NOTES.md says that "an upload updates
+     its key's `key_last_used_at`", and gives no delay or exception.
+   - What it did: both replies had no `key_last_used_at`, even 130 s after the restart, though the
+     reading was there. Without a kill, it appeared after 60 s. A clean shutdown kept it.
+
+### For the owner to decide
+
+- **Should a gauge need attention when its new readings are numbered below its baseline?** NOTES.md
+  says that a replacement logger has to count on, and that otherwise "its readings are conflicts", which
+  would turn the gauge silent. That's so only for numbers that the series has. With readings 1000 to
+  1009 at 0.4 mm, and a watch on 1000 with a limit of 0.2, a new logger sent 0 to 5 at 1 to 6 mm. All
+  were stored, so the gauge wasn't silent. It had `growth_mm` 0 and no alarm, and `?attention=true` left
+  it out. So neither the logger nor an engineer is told that the crack is no longer being watched.
+- **Should a width of `NaN` block its whole batch?** A bare `NaN`, `nan` or `inf`, as a logger might print
+  for a failed sensor, gets 400 for the batch, and so does one byte that isn't UTF-8. NOTES.md allows
+  that, since the body isn't JSON. But the good readings beside it aren't stored, however often they're
+  resent, which is the harm that rule 10 is meant to prevent.
+- **Should README.md say how to back up the data?** It doesn't mention backups, and loggers forget what's
+  acknowledged. With one byte changed in a data file, a gauge's sheet broke off at row 321,000 or so of
+  500,000, and an upload of numbers across that series got 500, while its status looked normal. With a
+  byte changed near the file's start, the server wouldn't start.
