@@ -1,9 +1,9 @@
 import tasks
 import time
-import server/scenarios { TestClient, power_loss, start, wait }
+import server/scenarios { TestClient, kill, power_loss, start, wait }
 import ./scenes {
-  id_of, is_conflict, send_batch, send_sign_off, series_seen_by, set_watch, signed_in,
-  status_seen_by, with_gauge,
+  id_of, is_conflict, names_in, register_gauge, send_batch, send_sign_off, series_seen_by,
+  set_watch, signed_in, status_seen_by, with_gauge,
 }
 
 with scenarios
@@ -85,6 +85,52 @@ test "silence is timed from the last stored reading, even one from before the wa
     expect status_seen_by(eve, "pier-1").json_at("silent") == "true"
     _ = send_batch(north, "pier-1", [(0, "0.4")])
     expect status_seen_by(eve, "pier-1").json_at("silent") == "false"
+  })
+}
+
+fn expect_stored(logger: TestClient, readings: [(Int, Str)], stored: Str) {
+  expect send_batch(logger, "pier-6", readings).json_at("stored") == stored
+}
+
+fn is_silent(person: TestClient) -> Bool {
+  status_seen_by(person, "pier-6").json_at("silent") == "true"
+}
+
+test "a gauge turns silent while a replacement logger counts up from below its baseline" {
+  with_gauge((eve, north) => {
+    _ = register_gauge(signed_in("admin"), "pier-6", "north")
+    _ = send_batch(north, "pier-6", List.filled_by(10, i => (1000 + i, "0.4")))
+    expect set_watch(eve, "pier-6", 1000, "0.2", silent_after_s: 4).json_at("silent") == "false"
+    for seq in 0..=5 {
+      wait(1s)
+      expect_stored(north, [(seq, "{seq + 1}")], "[{seq}]")
+    }
+
+    status = status_seen_by(eve, "pier-6")
+    expect status.json_at("silent") == "true" and status.json_at("alarm") == "false"
+    expect status.int_at("readings") == 16 and status.int_at("watch.breaches") == 0
+    expect status.int_at("latest.seq") == 1009
+    expect time.parse(status.text_at("last_stored_at")) is some(at) and Clock.now() - at < 1s
+    expect names_in(eve.get("/statuses?attention=true")) == ["pier-6"]
+    kill()
+    start([])
+    expect status_seen_by(eve, "pier-6").body == status.body
+
+    // Any new number above the baseline ends the silence, even a late one, but a resent one
+    // doesn't.
+    expect_stored(north, [(6, "7"), (1020, "0.41")], "[6,1020]")
+    expect not is_silent(eve)
+    wait(5s)
+    expect_stored(north, [(1020, "0.41"), (7, "8")], "[7]")
+    expect is_silent(eve)
+    expect_stored(north, [(1015, "0.41")], "[1015]")
+    expect not is_silent(eve)
+    wait(5s)
+    expect_stored(north, [(8, "9")], "[8]")
+    expect is_silent(eve)
+
+    again = set_watch(eve, "pier-6", 1000, "0.2", silent_after_s: 4)
+    expect again.int_at("watch.number") == 2 and again.json_at("silent") == "false"
   })
 }
 
