@@ -98,6 +98,7 @@ pub fn status_of(state: State, name: Str, now: Moment) -> Status {
         and shown.signed_off == stored.signed_off
         and shown.peak?.seq == stored.tally.peak?.seq
         and result.alarm == (shown.breaches > shown.signed_off)
+        and result.silent == stored.is_silent(state.last_stored_at.row(name), now)
     }
   }
 

@@ -153,6 +153,20 @@ fn accept(
     }
   }
 
+  // A reading that's stored above the baseline restarts the watch's silence. After any other
+  // upload, the gauge turns silent just when it would have.
+  claim if succeeds and (old state).watches.row(gauge) is some(was) {
+    restarts = any seq in result.merged.value.stored { seq > was.tally.threshold.baseline_seq }
+    state.watches.row(gauge) is some(watch) and every later: Moment {
+      watch.is_silent(state.last_stored_at.row(gauge), later)
+        == if restarts {
+          later - now >= Duration.from_seconds(was.silent_after_s)
+        } else {
+          was.is_silent((old state).last_stored_at.row(gauge), later)
+        }
+    }
+  }
+
   // There are just two reasons to refuse a batch.
   claim if not (old state).is_logger_of(caller_id, gauge) {
     fails e and e.status == 403 and identical(e, not_your_gauge()) and identical(state, old state)

@@ -34,7 +34,7 @@ type Steps = List<Step> where it.size <= 20
 // Silence begins between two whole hours, so the moments that requests take don't matter.
 const silent_after_s = 90 * 60
 
-data Watch { baseline: Int, limit: Int, signed_off: Int = 0 }
+data Watch { baseline: Int, limit: Int, quiet_hours: Int, signed_off: Int = 0 }
 
 data Model {
   sheet: List<(Int, Int)> = [],
@@ -66,11 +66,16 @@ fn Model.breaches(self) -> Int { @breach_numbers().size }
 
 fn Model.is_in_alarm(self) -> Bool { @watch is some(watch) and @breaches() > watch.signed_off }
 
+fn Model.note_stored(edit self, number: Int) {
+  @hours_since_stored = 0
+  if edit @watch is some(watch) and number > watch.baseline { watch.quiet_hours = 0 }
+}
+
 // These five return the outcome that the server should give.
 fn Model.set_watch(edit self, baseline: Int, limit: Int) -> Str {
   if @is_in_alarm() { return "in_alarm" }
   if @width_of(baseline) is none or @marks.has(baseline) { return "no_baseline" }
-  @watch = Watch { baseline, limit }
+  @watch = Watch { baseline, limit, quiet_hours: @hours_since_stored }
   @watches_set += 1
   "200"
 }
@@ -139,7 +144,7 @@ fn Model.expect_status(self, person: TestClient) {
   expect status.json_at("latest") == json_of(rows.last())
   expect status.json_at("spurious") == json.encode(@marks.keys().sorted())
 
-  is_silent = @watch is not none and @hours_since_stored >= 2
+  is_silent = @watch is some(set) and set.quiet_hours >= 2
   expect status.json_at("alarm") == "{@is_in_alarm()}" and status.json_at("silent") == "{is_silent}"
   expect names_in(person.get("/statuses?attention=true")).has("pier-1")
     == (@is_in_alarm() or is_silent)
@@ -200,6 +205,7 @@ fn check_history(steps: [Step]) {
         :wait_an_hour => {
           wait(1h)
           model.hours_since_stored += 1
+          if edit model.watch is some(watch) { watch.quiet_hours += 1 }
         }
         :restart(stop) => {
           stop.run()
@@ -208,7 +214,10 @@ fn check_history(steps: [Step]) {
       }
 
       sheet = series_seen_by(admin, "pier-1")
-      if sheet.size > model.sheet.size { model.hours_since_stored = 0 }
+      for (number, _) in sheet {
+        if model.width_of(number) is none { model.note_stored(number) }
+      }
+
       model.sheet = sheet.map(((seq, width)) => (seq, width.to_int() else panic("it's whole")))
       model.expect_status(admin)
     }
@@ -239,6 +248,16 @@ test "it agrees too when the history begins with marks and signed-off breaches" 
   ]
 
   check_history(opening + steps)
+}
+
+type Hours = List<(Number, Step)> where it.size <= 6
+
+// Nor would many let time pass between uploads on both sides of a baseline.
+test "it agrees too when a watched gauge gets a reading and another step each hour" (hours: Hours) {
+  set_time_limit(120s)
+  var steps: List<Step> = [:upload([(4, 0), (6, 1)]), :watch(4, 1), :sign_off_all, :wait_an_hour]
+  for (number, step) in hours { steps.append([:upload([(number, 0)]), step, :wait_an_hour]) }
+  check_history(steps)
 }
 
 test "it agrees on a watched gauge that fills up and goes silent" {
