@@ -39,6 +39,7 @@
     gives without the marked rows. For a given watch, they and the other counts depend only on the
     stored readings and the marks, never on how uploads and marks were ordered or repeated.
 15. Marking and unmarking change no sheet and no acknowledgment.
+16. Readings numbered below a watch's baseline never keep its gauge from turning silent.
 
 ## Other rules that a user would notice
 
@@ -64,7 +65,8 @@
   resent, and so can be in more than one list.
 - A conflict or a rejected reading is reported only to the logger, and what it sent isn't kept.
 - Sequence numbers belong to the gauge, so a replacement logger has to count on from the last one.
-  If it counts from 0 again, its readings are conflicts.
+  If it counts from 0 again, its readings are conflicts where the series has those numbers, and are
+  stored as late ones where it doesn't.
 - Every engineer sees every bridge.
 - An upload ignores an `idempotency-key` header.
 - A gauge that isn't registered gets the same 403 `not_your_gauge` as another logger's.
@@ -90,6 +92,8 @@
   be above 0. `silent_after_s` is whole, from 1 to 31,536,000.
 - A gauge's watches are numbered from 1, and no number is used twice. Each is set with nothing signed
   off, so it may be in alarm at once. It's silent at once if `last_stored_at` is old enough.
+- A watch from a release in which any stored reading restarted its silence goes on from the time that
+  it counted from then.
 - A watch can be set, and a reading marked or unmarked, on a full gauge. Uploads may wait meanwhile, but
   don't fail. Those requests run one at a time, and one that isn't done within five minutes gets 503.
 - A sign-off's note is 1 to 500 bytes that aren't blank. A negative count is 400, and any `watch` but

@@ -107,8 +107,15 @@ Once the logger has sent reading 3 at 0.65 mm, that has:
   whenever they arrived. `peak` is the widest after the baseline, and the lowest-numbered on a tie.
 - `alarm` is true while `breaches` exceeds `signed_off`, even if the crack closes again. Meanwhile the
   watch can't be replaced or removed, which is 409 `in_alarm`.
-- `silent` is true once `silent_after_s` has passed since `last_stored_at`, or if that's null, since
-  the watch was set. A gauge with no watch is never silent or in alarm.
+- `silent` is true once a watch's silence has lasted `silent_after_s`. A new watch counts from
+  `last_stored_at`, or if that's null, from when it was set. After that, only an upload that stores a
+  reading numbered above its baseline restarts the count. A gauge with no watch is never silent or in
+  alarm.
+
+**A silent gauge with a recent `last_stored_at`** is only getting readings numbered below its baseline.
+They're stored, but are never breaches, so **the crack isn't being watched.** Its logger may be sending
+a backlog, or may be a replacement that counts from 0. Look at the sheet, and have the logger count on
+from the gauge's last number. Setting the same watch again only puts the silence off.
 
 After looking at the crack, sign off the watch's number and the count that you saw:
 
@@ -200,6 +207,9 @@ Watches, marks and statuses:
   watch is being set.
 - Only a stored reading is ever marked, and never the current watch's baseline.
 - An upload that stores a breach leaves its gauge in alarm, whatever had been signed off.
+- An upload that stores a reading above the baseline restarts the watch's silence. After any other
+  upload, the gauge turns silent just when it would have. Where a new watch's silence begins, and that
+  marks leave it alone, are only tested.
 - No route removes or replaces a watch that's in alarm, or lowers its count of breaches.
 - No route lowers a watch's count of breaches without giving it a higher number.
 - No route raises `signed_off` without a sign-off on record for that gauge and moment, and none raises

@@ -75,7 +75,7 @@ test "a breach counts once, whether it came before the watch or after" {
   })
 }
 
-test "silence is timed from the last stored reading, even one from before the watch" {
+test "a new watch's silence is timed from the last stored reading, even one from before the watch" {
   with_gauge((eve, north) => {
     wait(50s)
     expect status_seen_by(eve, "pier-1").json_at("silent") == "false"
@@ -84,6 +84,8 @@ test "silence is timed from the last stored reading, even one from before the wa
     wait(10s)
     expect status_seen_by(eve, "pier-1").json_at("silent") == "true"
     _ = send_batch(north, "pier-1", [(0, "0.4")])
+    expect status_seen_by(eve, "pier-1").json_at("silent") == "true"
+    _ = send_batch(north, "pier-1", [(2, "0.4")])
     expect status_seen_by(eve, "pier-1").json_at("silent") == "false"
   })
 }

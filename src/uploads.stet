@@ -213,11 +213,12 @@ fn accept(
       fail error.conflict("a gauge may have at most {quota} readings", code: "gauge_full")
     }
 
+    _ = state.watches.update(gauge, watch => {
+      watch.tally.add_stored(state.readings, gauge, merged.stored)
+      watch.note_upload(merged.stored, state.last_stored_at.get(gauge), now)
+    })
+
     state.last_stored_at.put(gauge, now)
-    _ = state.watches.update(
-      gauge,
-      watch => watch.tally.add_stored(state.readings, gauge, merged.stored),
-    )
     _ = state.draft_tallies.update(
       gauge,
       tally => tally.add_stored(state.readings, gauge, merged.stored),

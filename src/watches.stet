@@ -138,6 +138,10 @@ pub data Watch {
   set_at: Moment,
   tally: Tally,
   signed_off: Size = 0,
+
+  // When its silence began. Until an upload sets this, it's the gauge's `last_stored_at`, or
+  // failing that `set_at`.
+  quiet_since: Moment? = none,
 } where signed_off <= tally.breaches
 
 pub fn Watch.is_in_alarm(self) -> Bool { @tally.breaches > @signed_off }
@@ -177,7 +181,18 @@ pub fn Watch.drops_breach_of(self, earlier: Watch) -> Bool {
 }
 
 pub fn Watch.is_silent(self, last_stored_at: Moment?, now: Moment) -> Bool {
-  now - (last_stored_at else @set_at) >= Duration.from_seconds(@silent_after_s)
+  now - @silence_start(last_stored_at) >= Duration.from_seconds(@silent_after_s)
+}
+
+fn Watch.silence_start(self, last_stored_at: Moment?) -> Moment {
+  @quiet_since else last_stored_at else @set_at
+}
+
+// An upload has stored these numbers, and `last_stored_at` is from before it. Those below the
+// baseline can't be breaches, so they don't show that the crack is still being watched.
+pub fn Watch.note_upload(edit self, stored: [Int], last_stored_at: Moment?, now: Moment) {
+  is_watched = stored.any(seq => seq > @tally.threshold.baseline_seq)
+  @quiet_since = if is_watched { now } else { @silence_start(last_stored_at) }
 }
 
 pub type Note = Text where not it.is_blank() and it.size <= 500, "must be 1 to 500 bytes of text"

@@ -9,4 +9,10 @@ test "silence begins at the very moment that its time has passed" {
   expect not watch.is_silent(last_stored_at, since - 1h)
   expect not watch.is_silent(last_stored_at, since + 59_999ms)
   expect watch.is_silent(last_stored_at, since + 60s)
+
+  // Like one that an older release saved, this watch has no `quiet_since` yet.
+  var later = watch
+  later.note_upload([0], last_stored_at, since + 30s)
+  expect not later.is_silent(since + 30s, since + 59_999ms)
+  expect later.is_silent(since + 30s, since + 60s)
 }
