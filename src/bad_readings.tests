@@ -2,7 +2,10 @@
 import json
 import server/scenarios { Reply, TestClient }
 import ./series { Millimeters }
-import ./scenes { fit_gauge, series_seen_by, signed_in, with_key, with_quota, with_server }
+import ./scenes {
+  fit_gauge, register_gauge, series_seen_by, set_watch, signed_in, with_gauge, with_key, with_quota,
+  with_server,
+}
 
 with scenarios
 
@@ -78,6 +81,50 @@ test "a bad reading is rejected alone, and a long width is rounded" {
     unregistered = send_entries(north, [good, reading(12, "null")], "pier-9")
     expect unregistered.status() == 403 and unregistered.text_at("error") == "not_your_gauge"
     expect series_seen_by(admin, "pier-1") == sheet
+  })
+}
+
+test "a bare NaN or infinity is read as null, and nothing else that isn't JSON is let in" {
+  with_gauge((eve, north) => {
+    _ = register_gauge(signed_in("admin"), "pier-7", "north")
+    rejected = `"conflicts":[],"rejected":[{"index":1,"field":"width_mm"}]}`
+    for i, word in ["NaN", "nan", "-nan", "NAN", "inf", "+Inf", "-inf", "Infinity", "-Infinity"] {
+      reply =
+        send_entries(north, [reading(1, "0.4"), reading(2, word), reading(3, "0.41")], "pier-7")
+      lists = if i == 0 {
+        `"stored":[1,3],"duplicates":[]`
+      } else {
+        `"stored":[],"duplicates":[1,3]`
+      }
+
+      expect reply.status() == 200 and reply.body == "\{{lists},{rejected}"
+    }
+
+    expect send_entries(north, [reading(2, "0.4")], "pier-7").json_at("stored") == "[2]"
+
+    elsewhere: List<Text> = [
+      "NaN",
+      `{"seq":inf,"taken_at":"2027-01-07T08:00:00Z","width_mm":0.4}`,
+      reading(4, `0.4,"nan":nan`),
+      reading(5, `"NaN"`),
+      reading(6, "0.4"),
+    ]
+
+    expect send_entries(north, elsewhere, "pier-7").body
+      == `{"stored":[6],"duplicates":[],"conflicts":[],"rejected":[{"index":0,"field":null},`
+        + `{"index":1,"field":"seq"},{"index":2,"field":"nan"},{"index":3,"field":"width_mm"}]}`
+
+    for word in ["nano", "--inf", "1nan", "ovf", ".5"] {
+      expect send_entries(north, [reading(7, "0.4"), reading(8, word)], "pier-7").status() == 400
+    }
+
+    path = "/gauges/pier-7/readings"
+    marked = "\{\"readings\":[{reading(7, "0.4")},{reading(8, "0.4", "2027-01-07T08:00:00?Z")}]}"
+    not_utf8 = marked.bytes.map(byte => if byte == '?' { u8(0xFF) } else { byte })
+    expect north.call_with_bytes("POST", path, not_utf8).status() == 400
+    expect north.post(path, `{"readings":NaN}`).status() == 400
+    expect series_seen_by(eve, "pier-7").map(row => row.0) == [1, 2, 3, 6]
+    expect set_watch(eve, "pier-7", 1, "NaN").status() == 400
   })
 }
 
