@@ -143,6 +143,7 @@ table SeqForm | text: Str            | is_good: Bool {
   long_float  | "1000000000000000.0" | false
   exponent    | "1e0"                | false
   quoted      | `"1"`                | false
+  infinite    | "inf"                | false
 }
 
 table TimeForm | text: Str                     | is_good: Bool {
@@ -155,6 +156,7 @@ table TimeForm | text: Str                     | is_good: Bool {
   seconds      | "1799308800"                  | false
   nul          | `"\u0000"`                    | false
   surrogate    | `"\ud83d"`                    | false
+  nan          | "-nan"                        | false
 }
 
 table WidthForm   | text: Str       | is_good: Bool {
@@ -165,6 +167,7 @@ table WidthForm   | text: Str       | is_good: Bool {
   null            | "null"          | false
   too_large       | "1e30"          | false
   word            | `"NaN"`         | false
+  nan             | "NaN"           | false
   quoted_exponent | `"1e2"`         | false
   quoted_plus     | `"+1"`          | false
   object          | `{"mm":[0.41]}` | false
@@ -184,6 +187,7 @@ fn Extras.names(self) -> List<Str> {
 table NotAnObject | text: Str {
   null            | "null"
   number          | "7"
+  infinite        | "+Infinity"
   string          | `"seq"`
   list            | `[1,"2027-01-07T08:00:00Z",0.41]`
 }
