@@ -29,7 +29,7 @@
 9. Once my session has ended, by removal, a logout or a new password, a download that it began gets
    nothing that's read afterward, and breaks off with an error.
 10. A bad reading never affects the others in my batch. They're stored and acknowledged exactly as if
-    I had sent the batch without it.
+    I had sent the batch without it. That goes for one with a bare `NaN` too.
 11. Every reading of an acknowledged batch is reported exactly once, as stored, duplicate, conflict or
     rejected, and a rejected one stores nothing.
 12. Only an admin who was added later can remove an admin, so the newest can't be shut out by removal.
@@ -58,9 +58,10 @@
 - A time's digits past the nanosecond are dropped, and a leap second is kept as the second after it.
 - A rejected reading doesn't use up its number or the gauge's quota, but counts toward a batch's
   5,000. A batch is acknowledged even if it's empty, or all of it is rejected.
-- A body that isn't JSON, repeats a field's name, or isn't an object with just a `readings` list gets
-  400. That and every other refusal takes the whole batch. Names that are nested over 100 levels deep
-  aren't compared, so only their reading is rejected. Half a surrogate pair is read as U+FFFD.
+- A body that repeats a field's name, or isn't an object with just a `readings` list, gets 400. That
+  and every other refusal takes the whole batch. Names that are nested over 100 levels deep aren't
+  compared, so only their reading is rejected. Half a surrogate pair is read as U+FFFD.
+- Where an upload's 400 gives a byte's position, each bare `nan` or infinity before it counts as `null`.
 - An acknowledgment's lists are in the batch's order. A number that comes twice in a batch counts as
   resent, and so can be in more than one list.
 - A conflict or a rejected reading is reported only to the logger, and what it sent isn't kept.

@@ -38,6 +38,10 @@ The acknowledgment is `{"stored":[1],"duplicates":[],"conflicts":[],"rejected":[
   counts from 0 in the batch. `field` is the first of `seq`, `taken_at` and `width_mm` that's missing
   or bad, or else the first unknown field. It's null for an entry that isn't an object.
 
+Wherever a value may stand in an upload, a bare `nan`, `inf` or `infinity` is read as `null`, in any mix
+of capitals and with or without one `+` or `-`. So a failed sensor costs only its own reading. **Anything
+else that isn't JSON in UTF-8 gets 400 for the whole batch,** such as `ovf`, `.5` or one stray byte.
+
 After a 200, the logger should set aside its conflicts and rejected readings for an inspector, without
 resending them, and forget the rest. After anything else, it has to keep the batch, which is always
 safe to send again. But a 400 or a 413 will only come again, until the logger mends the body or splits
@@ -239,7 +243,8 @@ Watches, marks and statuses:
 - A logger that half-closes gets its acknowledgment, even from a busy server, and an upload that's cut
   off stores nothing. Both hold with a content-length and with chunks.
 - Reading a batch's JSON, where one instant may be written in any UTC offset. That includes rounding
-  widths, naming a bad entry's field, and refusing only a body that's wrong as a whole.
+  widths, reading a bare `NaN` as `null`, naming a bad entry's field, and refusing only a body that's
+  wrong as a whole.
 - Writing the acknowledgment as JSON, with its lists of numbers in the batch's order.
 - Recognizing a key or an admin, and recording the right key and logger. A key that's revoked or
   replaced, or a gauge that's handed over, stays so after a power cut, and stops an upload that's

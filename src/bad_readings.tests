@@ -76,7 +76,7 @@ test "a bad reading is rejected alone, and a long width is rounded" {
 
     // The other refusals take the whole batch.
     good = reading(11, "0.4")
-    expect send_entries(north, [good, reading(12, "NaN")]).status() == 400
+    expect send_entries(north, [good, reading(12, "ovf")]).status() == 400
     expect send_entries(north, List.filled(1, good) + List.filled(5000, "null")).status() == 400
     unregistered = send_entries(north, [good, reading(12, "null")], "pier-9")
     expect unregistered.status() == 403 and unregistered.text_at("error") == "not_your_gauge"

@@ -3,6 +3,7 @@ import decimal
 import error
 import json { Json }
 import time
+import ./non_finite
 import ./series { Millimeters, Sent, Seq }
 
 // A bad entry has the name of the field that's at fault, unless it isn't an object.
@@ -17,7 +18,8 @@ pub type Batch = List<Entry> where it.size <= max_entries
 // would also refuse it for what's inside one entry.
 pub fn read_batch(body: [u8]) -> Batch {
   {
-    doc = json.parse_with(body, json.Options { from_request: true, keep_deeper_raw: true })
+    strict = non_finite.replace_with_null(body)
+    doc = json.parse_with(strict, json.Options { from_request: true, keep_deeper_raw: true })
     if unknown_name(doc.root().entries(), ["readings"]) is some(name) {
       fail error.with_field(error.bad_request("isn't a known field", code: "unknown_name"), name)
     }

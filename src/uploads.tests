@@ -148,7 +148,7 @@ test "a body that isn't JSON, repeats a name or isn't just a list of readings is
     north = north_logger()
     good = batch_of([(1, "0.41")])
     for body in [
-      batch_of([(1, "0.41"), (2, "NaN")]),
+      batch_of([(1, "0.41"), (2, "ovf")]),
       batch_of([(1, "0.41"), (2, `0.42,"seq":2`)]),
       batch_of([(1, "0.41"), (2, `0.42,"s\u0065q":3`)]),
       batch_of([(1, "0.41"), (2, `null,"celsius":4,"celsius":4`)]),

@@ -110,6 +110,17 @@ def check_largest_bad_batch(token):
     assert numbers_in_sheet("faulty", token) == numbers[::2]
 
 
+def check_largest_batch_of_nans(token):
+    def failed_width(seq):
+        return "[" + ",".join(["nan"] * 70) + "]" if seq % 2 else width_of(seq)
+
+    key = fit_gauge("failed", token)
+    numbers = list(range(LARGEST_BATCH))
+    status, acknowledgment = upload("failed", key, numbers, LARGEST_BODY, width_of=failed_width)
+    assert status == 200 and [it["index"] for it in acknowledgment["rejected"]] == numbers[1::2]
+    assert numbers_in_sheet("failed", token) == numbers[::2]
+
+
 def check_stop_during_uploads(token, stop):
     global server
     gauge = stop.name
@@ -245,6 +256,7 @@ if __name__ == "__main__":
         check_largest_batch(admin_token, chunked=False)
         check_largest_batch(admin_token, chunked=True)
         check_largest_bad_batch(admin_token)
+        check_largest_batch_of_nans(admin_token)
         check_stop_during_uploads(admin_token, signal.SIGKILL)
         check_stop_during_uploads(admin_token, signal.SIGTERM)
         check_stops_during_downloads(admin_token)
