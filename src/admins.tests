@@ -4,7 +4,7 @@ import tasks
 import server/members
 import server/saved_state
 import server/saved_state_disk
-import server/scenarios { TestClient, as_user, kill, set_disk_fault, start, wait }
+import server/scenarios { TestClient, as_user, checkpoint, kill, set_disk_fault, start, wait }
 import ./main
 import ./state { database }
 import ./scenes {
@@ -116,6 +116,27 @@ test "when three admins all try to remove each other at once, the newest is left
 
     expect statuses.count(status => status == 204) == 2
     expect admins_seen_by(admins[2]) == ["third"]
+  })
+}
+
+// Restarts the server, and returns whether it warned about ADMIN_NAME.
+fn warns_of(name: Str, password: Str = "another password") -> Bool {
+  since = checkpoint()
+  start(["ADMIN_NAME={name}", "ADMIN_PASSWORD={password}"])
+  since.was_logged("no working admin has the admin's name")
+}
+
+test "a restart warns about the admin's name only if it isn't a working admin's" {
+  with_server(() => {
+    _ = enroll(signed_in("admin"), "eve")
+    expect not warns_of("admin")
+    expect try_log_in("admin", "admin password").status() == 200
+    expect try_log_in("admin", "another password").status() == 401
+
+    for _ in 0..2 { expect warns_of("eve") }
+    for _ in 0..2 { expect not warns_of("second", "second password") }
+    expect signed_in("second").delete("/admins/{id_of("admin")}").status() == 204
+    expect warns_of("admin")
   })
 }
 
