@@ -1,6 +1,7 @@
 // Taking the service back from an admin, by starting it with a later one.
 import settings
 import tasks
+import unicode
 import server/members
 import server/saved_state
 import server/saved_state_disk
@@ -140,6 +141,24 @@ test "a restart warns about the admin's name only if it isn't a working admin's"
   })
 }
 
+test "a restart warns just when its name wouldn't log in as an admin, however that's spelled" {
+  name = each("ann", "Ann Lee", "Åsa", "ann@example.com")
+  is_admin = each(true, false)
+  with_server(() => {
+    if is_admin {
+      expect not warns_of(name, "{name} password")
+    } else {
+      expect enroll(signed_in("admin"), name).status() == 201
+    }
+
+    for spelling in [Text(name), unicode.upper(name), unicode.lower(name), " {name} "] {
+      warned = warns_of(spelling)
+      login = try_log_in(spelling, "{name} password")
+      expect login.int_at("role") == Int(is_admin) and warned == not is_admin
+    }
+  })
+}
+
 // Starts the server. If UNRANKED is yes, it first adds its admin as older releases did.
 fn main_with_old_data() -> u8 {
   add_unranked_admin() catch e { panic("the old data couldn't be written: {e}") }
@@ -204,7 +223,7 @@ fn check_history(has_two_old_admins: Bool, steps: [Step]) {
       match step {
         :start_as(person, stop) => {
           stop.run()
-          start_with_admin(person.name)
+          warned = warns_of(person.name, "{person.name} password")
 
           // Each ADMIN_NAME is tried only once, and an engineer is never made an admin.
           if not tried.has(person) and not is_taken(accounts, person) {
@@ -212,6 +231,8 @@ fn check_history(has_two_old_admins: Bool, steps: [Step]) {
           }
 
           tried.push(person)
+          admins = accounts.filter(it => it.added is not none)
+          expect warned == not is_taken(admins, person)
         }
         :add_engineer(person) => {
           is_free = not is_taken(accounts, person)
