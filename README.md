@@ -152,7 +152,9 @@ raises the alarm again. Marking the peak has the series read again, which takes 
 ## Taking back a stolen admin's account
 
 1. Restart the server with a new `ADMIN_PASSWORD`, and an `ADMIN_NAME` that no admin or engineer has
-   had. Log in with them. If the name was taken, the log has a warning, and you need another.
+   had. Log in with them. If the log warns that no working admin has the name, or the login fails, the
+   name was taken and you need another. A working admin's name, even the stolen one, gets no warning,
+   but it adds nobody and their password stays as it was.
 2. Find the stolen account in `GET /admins`, and send `DELETE /admins/:id`. That ends its sessions and
    downloads, and restarting with its name doesn't bring it back.
 3. Gauges, engineers and loggers' keys stay as they are, whoever made them. So check each:
@@ -199,7 +201,8 @@ Access and sheets:
 - No route changes a gauge, or which key is on record for a logger, unless its caller has the admin's
   role. package.stet keeps routes from giving anyone a role.
 - A new admin's rank is worked out to be above that of every account that was found. Finding them all,
-  and letting only a higher rank remove an admin, are only tested.
+  telling a new admin from one who's there, and letting only a higher rank remove an admin, are only
+  tested.
 - Each page that's read for a sheet has only that gauge's stored readings in the range asked for, in
   rising order. It leaves one out only if the page is full and that reading comes later.
 - A page is sent only if, after it was read, the server found that its caller was still signed in.
@@ -255,6 +258,7 @@ Watches, marks and statuses:
 - Only a later admin can remove an admin, also in older data and when removals race. Whoever is removed
   stays out after a restart or a power cut. src/admins.tests compares generated histories with a plain
   list.
+- A start warns about `ADMIN_NAME` just when that doesn't end up as a working admin's name.
 - Noticing that a session has ended, which stops its downloads and nobody else's.
 - The rest of a status: `missing`, `growth_mm`, `silent`, the order of `spurious`, the widths and times
   of `latest` and `peak`, a sign-off's author and note, and writing it as JSON. So are the filters and

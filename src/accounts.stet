@@ -93,8 +93,15 @@ fn remove_admin(admin: Staff<Text>, request: Request, id: Str) -> Response {
   })
 }
 
+// The role to ask for as the server starts. server/members warns unless the name ends up with it,
+// so an admin who's already there is asked for at their own.
+pub fn role_for_admin(name: Str, current: members.Members) -> Int {
+  if current.by_name(name) is some(member) and member.role >= admin_role { return member.role }
+  next_admin_role(current.list().items)
+}
+
 // Nobody can remove the admin with the highest role, so no role is ever given twice.
-pub fn next_admin_role(current: [Member]) -> Int {
+fn next_admin_role(current: [Member]) -> Int {
   // A new admin can remove anyone who's there, and none of those can remove them.
   claim result >= admin_role and every member in current { member.role < result }
 

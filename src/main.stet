@@ -62,7 +62,7 @@ pub fn serve(quota: uploads.Quota) {
   with saved_state.Store = saved_state_disk.open(database),
       settings.Given = settings.give(quota),
       drafts.Turns = semaphore.Semaphore.new(1) {
-    role = accounts.next_admin_role(database.members().list().items)
+    role = accounts.role_for_admin(settings.text("ADMIN_NAME") else "", database.members())
     members.add_admin_from_env("ADMIN_NAME", "ADMIN_PASSWORD", database, role)
     cores.each(config.core_count(port), _ => {
       http.serve(
