@@ -2,8 +2,8 @@ import tasks
 import time
 import server/scenarios { TestClient, kill, power_loss, start, wait }
 import ./scenes {
-  id_of, is_conflict, names_in, register_gauge, send_batch, send_sign_off, series_seen_by,
-  set_watch, signed_in, status_seen_by, with_gauge,
+  id_of, is_conflict, last_stored_at, names_in, register_gauge, send_batch, send_sign_off,
+  series_seen_by, set_watch, signed_in, status_seen_by, with_gauge,
 }
 
 with scenarios
@@ -112,7 +112,7 @@ test "a gauge turns silent while a replacement logger counts up from below its b
     expect status.json_at("silent") == "true" and status.json_at("alarm") == "false"
     expect status.int_at("readings") == 16 and status.int_at("watch.breaches") == 0
     expect status.int_at("latest.seq") == 1009
-    expect time.parse(status.text_at("last_stored_at")) is some(at) and Clock.now() - at < 1s
+    expect Clock.now() - last_stored_at(eve, "pier-6") < 1s
     expect names_in(eve.get("/statuses?attention=true")) == ["pier-6"]
     kill()
     start([])

@@ -1,6 +1,9 @@
 import tasks
-import server/scenarios { checkpoint, count_writes_containing, wait }
-import ./scenes { enroll, new_key, signed_in, with_key, with_server }
+import server/scenarios { checkpoint, count_writes_containing, kill, start, wait }
+import ./scenes {
+  enroll, fit_gauge, key_last_used_at, last_stored_at, new_key, send_batch, signed_in, with_key,
+  with_server,
+}
 
 with scenarios
 
@@ -46,5 +49,23 @@ test "a logger's key doesn't open the routes that are for people" {
     north = with_key("north", new_key(signed_in("admin"), "north"))
     expect north.get("/gauges").status() == 401
     expect north.post("/loggers/south/key", "").status() == 401
+  })
+}
+
+test "a key that has stored a reading is listed as used, at once and after a kill" {
+  with_server(() => {
+    admin = signed_in("admin")
+    west = with_key("west", fit_gauge(admin, "pier-8", "west"))
+    expect key_last_used_at(admin, "west") is none
+
+    expect send_batch(west, "pier-8", [(1, "0.3")]).status() == 200
+    stored_at = last_stored_at(admin, "pier-8")
+    expect key_last_used_at(admin, "west") is some(used_at) and used_at >= stored_at
+    kill()
+    start([])
+    expect key_last_used_at(admin, "west") is some(kept) and kept >= stored_at
+
+    _ = new_key(admin, "west")
+    expect key_last_used_at(admin, "west") is none
   })
 }

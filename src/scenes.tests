@@ -1,6 +1,7 @@
 // Steps that the scenes share. A scene runs the real server on a simulated network, disk and clock.
 import csv
 import json
+import time
 import server/scenarios {
   Reply, TestClient, anonymous, as_user, kill, power_loss, send_sigterm, start,
 }
@@ -111,6 +112,18 @@ pub fn status_seen_by(person: TestClient, gauge: Str) -> Reply {
   reply = person.get("/gauges/{gauge}/status")
   expect reply.status() == 200
   reply
+}
+
+pub fn last_stored_at(person: TestClient, gauge: Str) -> Moment {
+  time.parse(status_seen_by(person, gauge).text_at("last_stored_at")) else panic("it's a time")
+}
+
+data Listed is json.Json { name: Text, key_last_used_at: Moment? }
+
+// Returns none for a logger with no key, too.
+pub fn key_last_used_at(admin: TestClient, logger: Str) -> Moment? {
+  listed = json.decode<List<Listed>>(admin.get("/loggers").json_at("loggers"))
+  (try listed.first_where(it => it.name == logger)).key_last_used_at
 }
 
 pub fn set_watch(
