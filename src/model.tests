@@ -1,8 +1,9 @@
 // Runs generated histories on the real server and on a plain list, and compares every answer.
 import json
-import server/scenarios { start }
+import server/scenarios { TestClient, move_clock, start }
 import ./scenes {
-  Stop, fit_gauge, new_key, send_batch, series_seen_by, signed_in, with_key, with_quota,
+  Stop, fit_gauge, key_last_used_at, last_stored_at, new_key, send_batch, series_seen_by, signed_in,
+  with_key, with_quota,
 }
 
 with scenarios
@@ -34,13 +35,18 @@ type Step =
   | revoke_key(Logger)
   | hand_over(Pier, Logger)
   | restart(Stop)
+  | set_clock_back
 
 type Steps = List<Step> where it.size <= 20
 
+// What has been done with a logger's current key.
+type KeyUse = unused | used | stored(latest: Moment)
+
 data Model {
-  loggers: List<Logger> = [:north, :south],  // for each pier
-  has_key: List<Bool> = [true, true],        // for each logger
-  accepted: List<(Pier, Int, Text)> = [],    // every good reading of every acknowledged batch
+  key_uses: List<KeyUse> = [:unused, :unused],  // for each logger
+  loggers: List<Logger> = [:north, :south],     // for each pier
+  has_key: List<Bool> = [true, true],           // for each logger
+  accepted: List<(Pier, Int, Text)> = [],       // every good reading of every acknowledged batch
 }
 
 fn Model.width_of(self, pier: Pier, number: Int) -> Text? {
@@ -90,6 +96,37 @@ fn answer_to(key: Str, pier: Pier, batch: Batch) -> Text {
   if reply.status() == 200 { reply.body } else { "{reply.status()}" }
 }
 
+fn Model.expect_upload(
+  edit self,
+  admin: TestClient,
+  key: Str,
+  logger: Logger,
+  pier: Pier,
+  batch: Batch,
+) {
+  size_before = @series(pier).size
+  expect answer_to(key, pier, batch) == @upload(logger, pier, batch)
+
+  so_far = @key_uses[Int(logger)]
+  if @series(pier).size > size_before {
+    at = last_stored_at(admin, pier.gauge)
+    @key_uses[Int(logger)] = :stored(if so_far is :stored(earlier) { max(earlier, at) } else { at })
+  } else if so_far is :unused and @has_key[Int(logger)] {
+    @key_uses[Int(logger)] = :used
+  }
+}
+
+fn Model.expect_key_uses(self, admin: TestClient) {
+  for logger in Logger.all {
+    listed = key_last_used_at(admin, logger.name)
+    match @key_uses[Int(logger)] {
+      :unused => expect listed is none
+      :used => {}  // It may show late, or be lost.
+      :stored(latest) => expect listed is some(at) and at >= latest
+    }
+  }
+}
+
 fn check_history(steps: [Step]) {
   with_quota(quota, () => {
     admin = signed_in("admin")
@@ -99,19 +136,21 @@ fn check_history(steps: [Step]) {
       match step {
         :upload(pier, batch) => {
           logger = model.loggers[Int(pier)]
-          expect answer_to(keys[Int(logger)], pier, batch) == model.upload(logger, pier, batch)
+          model.expect_upload(admin, keys[Int(logger)], logger, pier, batch)
         }
         :upload_by(logger, pier, batch) => {
-          expect answer_to(keys[Int(logger)], pier, batch) == model.upload(logger, pier, batch)
+          model.expect_upload(admin, keys[Int(logger)], logger, pier, batch)
         }
         :replace_key(logger) => {
           ended_keys.push(replace(edit keys[Int(logger)], new_key(admin, logger.name)))
           model.has_key[Int(logger)] = true
+          model.key_uses[Int(logger)] = :unused
         }
         :revoke_key(logger) => {
           expect admin.delete("/loggers/{logger.name}/key").status()
             == if model.has_key[Int(logger)] { 204 } else { 404 }
           model.has_key[Int(logger)] = false
+          model.key_uses[Int(logger)] = :unused
         }
         :hand_over(pier, logger) => {
           amendment = json.object().put("bridge", "Mill Lane").put("logger", logger.name)
@@ -122,8 +161,10 @@ fn check_history(steps: [Step]) {
           stop.run()
           start([])
         }
+        :set_clock_back => move_clock(-1h)
       }
 
+      model.expect_key_uses(admin)
       for pier in Pier.all {
         expect series_seen_by(admin, pier.gauge) == model.series(pier)
       }
@@ -152,5 +193,14 @@ test "the server agrees with it on a gauge that's handed away and back, and fill
     :upload(:first, [(8, :wide), (11, :wide)]),
     :upload(:first, [(11, :narrow), (11, :wide), (10, :wide)]),
     :upload(:second, [(8, :narrow)]),
+  ])
+}
+
+test "a key's last use isn't forgotten when the clock is set back" {
+  check_history([
+    :upload(:first, [(8, :wide)]),
+    :set_clock_back,
+    :upload(:first, [(9, :wide)]),
+    :restart(:kill),
   ])
 }
