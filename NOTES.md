@@ -83,7 +83,10 @@
   remove them. That route is 403 for the caller or a later admin, and 404 for anyone who isn't an
   admin. `DELETE /engineers/:id` is 403 for any admin.
 - `GET /admins` sorts names by their bytes, so capitals come first.
-- An upload updates its key's `key_last_used_at`, even if it has no new numbers.
+- Once an upload that stores a reading is acknowledged, its key's `key_last_used_at` is no earlier than
+  the `last_stored_at` that it set, whatever restarts. A new key begins with none. Any other use, such as
+  an upload with no new numbers, may show up to two minutes late, or be lost in a kill. A use that an
+  older release lost stays lost.
 - Of a batch that arrives during a download, the sheet may have all, some or none.
 - Duplicates, conflicts, rejected readings and refused batches affect no status. So a gauge goes silent
   if it's full, or if its logger only sends those.

@@ -63,7 +63,7 @@ the batch. A replacement logger has to count on from its gauge's last number.
 | `PUT /gauges/:gauge` | admin | Changes `{bridge, logger}` |
 | `POST /loggers/:logger/key` | admin | Issues a key, which ends the old one and is shown only once |
 | `DELETE /loggers/:logger/key` | admin | Revokes the key |
-| `GET /loggers` | admin | The loggers that have keys |
+| `GET /loggers` | admin | The loggers that have keys. `key_last_used_at` may lag, except for an upload that stores a reading |
 | `POST /engineers` | admin | Adds `{name, password}` |
 | `GET /engineers`, `DELETE /engineers/:id` | admin | Lists engineers, or removes one |
 | `GET /admins` | admin | Lists the admins, by name |
@@ -191,6 +191,8 @@ Uploads:
 - Once a batch has been read and its key recognized, the service's own code refuses it for just two
   reasons: the caller isn't that gauge's logger, or its new numbers would take the gauge past its
   quota. So a full gauge still acknowledges a resend. The store may refuse too, as on a full disk.
+- An upload that stores a reading records its key as used no earlier than that, and leaves other keys'
+  records alone. Showing that in `GET /loggers`, and that a new key has none, are only tested.
 - A caller who isn't the gauge's logger gets the same refusal whether or not the gauge exists, and
   whatever it holds.
 

@@ -7,7 +7,7 @@ import server/api_keys
 import server/http { Request, Response, Staff }
 import server/members
 import server/verbs { Verbs }
-import ./state { admin_role, database, Name }
+import ./state { admin_role, caller_id_of, database, Name }
 
 pub fn add_routes(edit router: http.Router<Text>) {
   router.read("GET /loggers", list)
@@ -24,7 +24,9 @@ fn list(_: Staff<Text>, request: Request) -> Loggers {
   database.read(request, state => {
     loggers = state.logger_keys.all().keys().flat_map(name => {
       api_keys.list(accounts, :team(name)).map(key => {
-        LoggerView { name, key_issued_at: key.created_at, key_last_used_at: key.last_used_at }
+        uses_seen = [key.last_used_at, state.key_stored_at.get(caller_id_of(key.id))]
+        key_last_used_at = uses_seen.filter_map(at => at).max()
+        LoggerView { name, key_issued_at: key.created_at, key_last_used_at }
       })
     })
 
@@ -53,6 +55,7 @@ fn issue_key(admin: Staff<Text>, request: Request, logger: Name) -> Response {
 
       if state.logger_keys.get(logger) is some(old_id) {
         api_keys.revoke(edit tx, :team(logger), old_id)
+        state.key_stored_at.remove(caller_id_of(old_id))
       }
 
       state.logger_keys.put(logger, key.id)
@@ -63,10 +66,11 @@ fn issue_key(admin: Staff<Text>, request: Request, logger: Name) -> Response {
 
 fn revoke_key(admin: Staff<Text>, request: Request, logger: Str) -> Response {
   database.write(request, admin, (state, tx) => {
-    if not state.logger_keys.has(logger) { fail error.not_found() }
+    key_id = error.found(state.logger_keys.get(logger))
     tx.allow_when_full()  // A stolen key may be what filled the disk.
     api_keys.revoke_team_keys(edit tx, logger)
     state.logger_keys.remove(logger)
+    state.key_stored_at.remove(caller_id_of(key_id))
     http.empty(204)
   })
 }

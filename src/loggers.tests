@@ -69,3 +69,29 @@ test "a key that has stored a reading is listed as used, at once and after a kil
     expect key_last_used_at(admin, "west") is none
   })
 }
+
+test "a later upload that stores nothing shows as a use within two minutes" {
+  with_server(() => {
+    admin = signed_in("admin")
+    west = with_key("west", fit_gauge(admin, "pier-8", "west"))
+    _ = send_batch(west, "pier-8", [(1, "0.3")])
+    wait(1h)
+    resent_at = Clock.now()
+    expect send_batch(west, "pier-8", [(1, "0.3")]).json_at("stored") == "[]"
+    wait(2m)
+    expect key_last_used_at(admin, "west") is some(used_at) and used_at > resent_at - 1s
+  })
+}
+
+test "an upload that races with a new key isn't listed as a use of that one" {
+  with_server(() => {
+    admin = signed_in("admin")
+    west = with_key("west", fit_gauge(admin, "pier-8", "west"))
+    _ = send_batch(west, "pier-8", [(1, "0.3")])
+    _ = simulate(only: [], () => {
+      tasks.all(() => send_batch(west, "pier-8", [(2, "0.3")]), () => new_key(admin, "west"))
+    })
+
+    expect key_last_used_at(admin, "west") is none
+  })
+}

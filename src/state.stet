@@ -22,6 +22,10 @@ pub type State {
   // The id of each logger's one working key. server/api_keys keeps the key's hash.
   pub logger_keys: store.Table<Text, Text> = store.Table(),
 
+  // When each working key last stored a reading, by its `caller_id_of`. server/api_keys records
+  // every use, but only saves that up to two minutes later.
+  pub key_stored_at: store.Table<Text, Moment> = store.Table(),
+
   pub readings: series.Readings = store.Table(),
 
   // When an upload last stored a reading, by gauge. Older releases didn't record it.
@@ -55,6 +59,7 @@ pub State is saved_state.Stored {
     State {
       gauges,
       logger_keys,
+      key_stored_at: _,
       readings,
       last_stored_at: _,
       watches,
@@ -179,5 +184,8 @@ pub fn State.is_logger_of(self, caller_id: Str, gauge_name: Str) -> Bool {
 
   gauge = @gauges.get(gauge_name) else return false
   key_id = @logger_keys.get(gauge.logger) else return false
-  caller_id == "key:{key_id}"  // This is how server/api_keys names a key's caller.
+  caller_id == caller_id_of(key_id)
 }
+
+// This is how server/api_keys names a key's caller.
+pub fn caller_id_of(key_id: Str) -> Text { "key:{key_id}" }

@@ -123,6 +123,7 @@ fn accept(
   // Only a stored reading affects a status, and only its own gauge's.
   claim identical(state, State {
     ..old state,
+    key_stored_at: state.key_stored_at,
     readings: state.readings,
     last_stored_at: state.last_stored_at,
     watches: state.watches,
@@ -139,6 +140,14 @@ fn accept(
           if other != gauge { state.watches.row(other) == (old state).watches.row(other) }
         }
     }
+  }
+
+  // A key that stores a reading is on record as used by then, and no key's record goes back.
+  claim if succeeds and not result.merged.value.stored.is_empty() {
+    state.key_stored_at.differs_only_at((old state).key_stored_at, caller_id)
+      and state.key_stored_at.row(caller_id) is some(used_at)
+      and used_at >= now
+      and if (old state).key_stored_at.row(caller_id) is some(earlier) { used_at >= earlier }
   }
 
   claim if succeeds and (old state).is_valid() { state.is_valid() }
@@ -219,6 +228,9 @@ fn accept(
     })
 
     state.last_stored_at.put(gauge, now)
+
+    // The clock may have been set back.
+    state.key_stored_at.put(caller_id, max(now, state.key_stored_at.get(caller_id) else now))
     _ = state.draft_tallies.update(
       gauge,
       tally => tally.add_stored(state.readings, gauge, merged.stored),
