@@ -40,6 +40,7 @@
     stored readings and the marks, never on how uploads and marks were ordered or repeated.
 15. Marking and unmarking change no sheet and no acknowledgment.
 16. Readings numbered below a watch's baseline never keep its gauge from turning silent.
+17. A watch, mark or unmark that gets 503 has changed no status.
 
 ## Other rules that a user would notice
 
@@ -99,7 +100,9 @@
 - A watch from a release in which any stored reading restarted its silence goes on from the time that
   it counted from then.
 - A watch can be set, and a reading marked or unmarked, on a full gauge. Uploads may wait meanwhile, but
-  don't fail. Those requests run one at a time, and one that isn't done within five minutes gets 503.
+  don't fail. Those requests run one at a time, for all gauges together. One that isn't done within five
+  minutes gets 503, whether it was waiting or had begun. If its result is already being written to the
+  disk by then, that's waited for, and it gets its usual reply.
 - A sign-off's note is 1 to 500 bytes that aren't blank. A negative count is 400, and any `watch` but
   the current one is 409 `stale`, whatever the count.
 - A malformed watch or sign-off is 400 even if its gauge isn't registered, and `in_alarm` comes before

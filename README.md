@@ -269,6 +269,8 @@ Watches, marks and statuses:
 - Marking and unmarking leave the watch's terms as they were, and unmarking a breach raises the alarm.
   Marks stay when a gauge's watch, logger or bridge changes.
 - Watches, sign-offs and marks survive restarts and faults as readings do.
+- A watch, mark or unmark that runs out of time gets 503, and one that gets 503 has changed no status.
+  slow/out_of_time.py tries that on the built program.
 - Uploads go on while watches are set and readings are marked on a full gauge, and its status is still
   quick. That's in slow/full_gauge.py.
 - Who may use each route, and that no other reply tells a logger or a stranger about another gauge.

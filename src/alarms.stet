@@ -27,7 +27,9 @@ fn put_watch(caller: SignedIn<Text>, request: Request, gauge: Str, new: NewWatch
   terms = Terms { baseline_seq: new.baseline_seq, limit_mm, silent_after_s: new.silent_after_s }
   count = settings.Given<Quota>.get().readings_per_step
   drafts.in_turn(() => {
-    while database.change(caller, (state, _) => draft(edit state, gauge, terms, count)) {}
+    drafts.run_steps(
+      () => database.change(caller, (state, _) => draft(edit state, gauge, terms, count))
+    )
 
     database.write(request, caller, (state, tx) => {
       start_watch(edit state, gauge, terms, count, tx.now)
@@ -46,6 +48,8 @@ data Terms { baseline_seq: Seq, limit_mm: Limit, silent_after_s: Silence }
 // Tallies up to `count` more readings, and returns whether to go on. It leaves any refusal to the
 // write that follows, which may be a repeat that's owed its first reply.
 fn draft(edit state: State, gauge: Str, terms: Terms, count: series.PageSize) -> Bool {
+  claim identical(state, State { ..old state, draft_tallies: state.draft_tallies })
+
   threshold = threshold_for(state, gauge, terms) catch _ { return false }
   drafts.advance(edit state, gauge, threshold, state.marks_of(gauge), count)
 }

@@ -2,6 +2,7 @@
 // run out of time.
 import error
 import semaphore
+import side_effects
 import tasks
 import server/http { Response }
 import ./series { Marks, PageSize }
@@ -19,6 +20,15 @@ pub fn in_turn(respond: fn() -> Response fails error.Error) -> Response {
   semaphore.with_permit(Turns, () => respond()) catch tasks.CancelReason(_) {
     fail error.unavailable("the request didn't get its turn")
   }
+}
+
+// Calls `step` until it returns false. Its change may edit only drafts, which no status shows, so
+// it doesn't count as an effect. If it did, the server would send 500 `unsure` in place of a
+// later 503.
+pub fn run_steps(step: fn() -> Bool fails error.Error) {
+  side_effects.ignore(() => {
+    while step() {}
+  })
 }
 
 // Tallies up to `count` more readings, and returns whether to go on.

@@ -21,7 +21,9 @@ pub fn add_routes(edit router: http.Router<Text>) {
 fn put_mark(caller: SignedIn<Text>, request: Request, gauge: Str, seq: Seq) -> Response {
   count = settings.Given<Quota>.get().readings_per_step
   drafts.in_turn(() => {
-    while database.change(caller, (state, _) => draft(edit state, gauge, seq, count)) {}
+    drafts.run_steps(
+      () => database.change(caller, (state, _) => draft(edit state, gauge, seq, count))
+    )
 
     database.write(request, caller, (state, tx) => {
       mark(edit state, gauge, seq, count)
@@ -33,6 +35,8 @@ fn put_mark(caller: SignedIn<Text>, request: Request, gauge: Str, seq: Seq) -> R
 // Only a mark on the peak needs the series read again, to find the next widest. This tallies up to
 // `count` more readings for that, and returns whether to go on. It leaves any refusal to the write.
 fn draft(edit state: State, gauge: Str, seq: Seq, count: PageSize) -> Bool {
+  claim identical(state, State { ..old state, draft_tallies: state.draft_tallies })
+
   watch = state.watches.get(gauge) else return false
   if watch.tally.peak?.seq != seq { return false }
 

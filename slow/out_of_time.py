@@ -1,0 +1,61 @@
+#!/usr/bin/env python3
+"""Sends a long gauge more watches and marks than five minutes can serve. That takes about seven
+minutes and 1 GB of disk.
+
+Usage: slow/out_of_time.py PROGRAM PORT"""
+import json
+import os
+import sys
+import tempfile
+import time
+import urllib.error
+from concurrent.futures import ThreadPoolExecutor
+from pathlib import Path
+
+sys.path.insert(0, str(Path(__file__).resolve().parent.parent / "test"))
+from real_sockets import LARGEST_BATCH, call, fit_gauge, log_in, set_watch, start, upload
+
+SIZE = 9_900_000
+REQUESTS = 400
+
+
+def marked_by(index):
+    """Every fourth request marks the next peak, and the others set a watch."""
+    return SIZE - 1 - index // 4 if index % 4 == 0 else None
+
+
+def status_of_request(index, token):
+    time.sleep(index * 0.02)
+    if marked_by(index) is None:
+        path, body = "watch", {"baseline_seq": 0, "limit_mm": SIZE + index, "silent_after_s": 60}
+    else:
+        path, body = f"spurious/{marked_by(index)}", None
+    try:
+        call(f"/gauges/long/{path}", body, token, "PUT", timeout=310)
+        return 200
+    except urllib.error.HTTPError as refusal:
+        return refusal.code
+
+
+program, port = sys.argv[1:]
+with tempfile.TemporaryDirectory() as folder:
+    os.environ.update(PROGRAM=program, PORT=port, URL=f"http://127.0.0.1:{port}", DATA=folder)
+    server = start()
+    try:
+        token = log_in()
+        key = fit_gauge("long", token)
+        for first in range(0, SIZE, LARGEST_BATCH):
+            assert upload("long", key, range(first, first + LARGEST_BATCH))[0] == 200
+        set_watch("long", token, 0, SIZE)
+
+        with ThreadPoolExecutor(REQUESTS) as engineers:
+            codes = list(engineers.map(status_of_request, range(REQUESTS), [token] * REQUESTS))
+        assert set(codes) == {200, 503}, codes
+        done = [marked_by(index) for index, code in enumerate(codes) if code == 200]
+        status = json.loads(call("/gauges/long/status", token=token))
+        assert status["watch"]["number"] == 1 + done.count(None)
+        assert status["spurious"] == sorted(seq for seq in done if seq is not None)
+    finally:
+        server.kill()
+        server.wait()
+print("ok")
