@@ -2,13 +2,7 @@
 
 ## Open questions about the spec
 
-- **Should a mark be able to end an alarm?** The ticket leaves a marked reading out of `breaches`, but
-  rule 13 lets only a sign-off end an alarm, and the rule was kept. So while a gauge is in alarm,
-  marking a breach is 409 `in_alarm`: sign off first, and then mark. That goes for any of its breaches,
-  since a sign-off records only a count.
-- **Is it all right that marking a breach gives the watch its next number?** The count falls, so under
-  the old number a late or repeated sign-off could clear a new breach that its author never saw, against
-  rule 13. Now that sign-off is 409 `stale`.
+None.
 
 ## Rules that must always hold
 
