@@ -18,8 +18,8 @@ pub type Batch = List<Entry> where it.size <= max_entries
 // would also refuse it for what's inside one entry.
 pub fn read_batch(body: [u8]) -> Batch {
   {
-    strict = non_finite.replace_with_null(body)
-    doc = json.parse_with(strict, json.Options { from_request: true, keep_deeper_raw: true })
+    // Few bodies have a bare NaN, so only one that fails is searched for them.
+    doc = parse(body) catch _ { parse(non_finite.replace_with_null(body)) }
     if unknown_name(doc.root().entries(), ["readings"]) is some(name) {
       fail error.with_field(error.bad_request("isn't a known field", code: "unknown_name"), name)
     }
@@ -28,6 +28,10 @@ pub fn read_batch(body: [u8]) -> Batch {
   } catch json.Error(e) {
     fail e.copy_path_to(error.bad_request(e.reason_as_sentence()))
   }
+}
+
+fn parse(body: [u8]) -> json.Doc {
+  json.parse_with(body, json.Options { from_request: true, keep_deeper_raw: true })
 }
 
 fn unknown_name(fields: json.Members, known: [Str]) -> Str? {
