@@ -95,8 +95,8 @@ None.
   it counted from then.
 - A watch can be set, and a reading marked or unmarked, on a full gauge. Uploads may wait meanwhile, but
   don't fail. Those requests run one at a time, for all gauges together. One that isn't done within five
-  minutes gets 503, whether it was waiting or had begun. If its result is already being written to the
-  disk by then, that's waited for, and it gets its usual reply.
+  minutes gets 503, whether it was waiting or had begun, though then it may have no `Retry-After`. If its
+  result is already being written to the disk by then, that's waited for, and it gets its usual reply.
 - A sign-off's note is 1 to 500 bytes that aren't blank. A negative count is 400, and any `watch` but
   the current one is 409 `stale`, whatever the count.
 - A malformed watch or sign-off is 400 even if its gauge isn't registered, and `in_alarm` comes before

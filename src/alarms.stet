@@ -26,10 +26,8 @@ fn put_watch(caller: SignedIn<Text>, request: Request, gauge: Str, new: NewWatch
   limit_mm = error.check_field("limit_mm", limit_of(new.limit_mm), "must be a width above 0")
   terms = Terms { baseline_seq: new.baseline_seq, limit_mm, silent_after_s: new.silent_after_s }
   count = settings.Given<Quota>.get().readings_per_step
-  drafts.in_turn(() => {
-    drafts.run_steps(
-      () => database.change(caller, (state, _) => draft(edit state, gauge, terms, count))
-    )
+  drafts.in_turn(request, () => {
+    while database.change(caller, (state, _) => draft(edit state, gauge, terms, count)) {}
 
     database.write(request, caller, (state, tx) => {
       start_watch(edit state, gauge, terms, count, tx.now)

@@ -2,9 +2,8 @@
 // run out of time.
 import error
 import semaphore
-import side_effects
 import tasks
-import server/http { Response }
+import server/http { Request, Response }
 import ./series { Marks, PageSize }
 import ./state { State }
 import ./watches { Tally, Threshold }
@@ -16,19 +15,22 @@ pub locked port Turns = semaphore.Semaphore
 
 // Requests that make a draft or could spoil one run one at a time, so that two on a gauge don't
 // keep replacing each other's.
-pub fn in_turn(respond: fn() -> Response fails error.Error) -> Response {
-  semaphore.with_permit(Turns, () => respond()) catch tasks.CancelReason(_) {
+pub fn in_turn(request: Request, respond: fn() -> Response fails error.Error) -> Response {
+  semaphore.with_permit(Turns, () => keep_503(request, respond)) catch tasks.CancelReason(_) {
     fail error.unavailable("the request didn't get its turn")
   }
 }
 
-// Calls `step` until it returns false. Its change may edit only drafts, which no status shows, so
-// it doesn't count as an effect. If it did, the server would send 500 `unsure` in place of a
-// later 503.
-pub fn run_steps(step: fn() -> Bool fails error.Error) {
-  side_effects.ignore(() => {
-    while step() {}
-  })
+// The server counts a draft's step as something saved, though no status shows it, and would turn a
+// later failure with 503 into 500 `unsure`. It sends a response as it is. A status changes only in
+// a request's last change, so if the one that failed had no effect, nor did the request.
+fn keep_503(request: Request, respond: fn() -> Response fails error.Error) -> Response {
+  respond() catch e {
+    if e.status != 503 or not e.had_no_effect() { fail e }
+
+    Log.line("503 for a watch, mark or unmark: {e}")
+    http.coded_errors(request, e)
+  }
 }
 
 // Tallies up to `count` more readings, and returns whether to go on.

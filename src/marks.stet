@@ -20,10 +20,8 @@ pub fn add_routes(edit router: http.Router<Text>) {
 
 fn put_mark(caller: SignedIn<Text>, request: Request, gauge: Str, seq: Seq) -> Response {
   count = settings.Given<Quota>.get().readings_per_step
-  drafts.in_turn(() => {
-    drafts.run_steps(
-      () => database.change(caller, (state, _) => draft(edit state, gauge, seq, count))
-    )
+  drafts.in_turn(request, () => {
+    while database.change(caller, (state, _) => draft(edit state, gauge, seq, count)) {}
 
     database.write(request, caller, (state, tx) => {
       mark(edit state, gauge, seq, count)
@@ -120,7 +118,7 @@ fn marks_with(state: State, gauge: Str, seq: Seq) -> Marks {
 }
 
 fn delete_mark(caller: SignedIn<Text>, request: Request, gauge: Str, seq: Seq) -> Response {
-  drafts.in_turn(() => {
+  drafts.in_turn(request, () => {
     database.write(request, caller, (state, tx) => {
       unmark(edit state, gauge, seq)
       http.json_of(200, status_of(state, gauge, tx.now))
