@@ -80,6 +80,13 @@ test "a later admin logs in with the same role as the first, and can do the same
   })
 }
 
+test "admins are listed by the bytes of their names, so capitals come first" {
+  with_server(() => {
+    for name in ["second", "Zoe"] { start_with_admin(name) }
+    expect admins_seen_by(signed_in("second")) == ["Zoe", "admin", "second"]
+  })
+}
+
 test "what an admin sends while their removal is being saved has no effect" {
   with_server(() => {
     (thief, thief_id) = (signed_in("admin"), id_of("admin"))

@@ -54,6 +54,15 @@ test "a malformed watch is refused, and uses no number" {
   })
 }
 
+test "a malformed watch or sign-off is 400, even if its gauge isn't registered" {
+  with_gauge((eve, _) => {
+    expect set_watch(eve, "deck-9", 1, "0").status() == 400
+    expect set_watch(eve, "deck-9", 1, "0.2").status() == 404
+    expect send_sign_off(eve, "deck-9", 1, -1).status() == 400
+    expect send_sign_off(eve, "deck-9", 1, 0).status() == 404
+  })
+}
+
 test "a breach counts once, whether it came before the watch or after" {
   with_gauge((eve, north) => {
     batches: [[(Int, Str)]] = [

@@ -128,6 +128,32 @@ test "a bare NaN or infinity is read as null, and nothing else that isn't JSON i
   })
 }
 
+test "a syntax error's position counts each bare NaN or infinity before it as null" {
+  with_gauge((_, north) => {
+    after_null = send_entries(north, ["null", "ovf"])
+    expect after_null.status() == 400 and after_null.contains("syntax error at byte 18")
+    for word in ["nan", "-Infinity"] {
+      refused = send_entries(north, [word, "ovf"])
+      expect refused.status() == 400 and refused.body == after_null.body
+    }
+  })
+}
+
+test "a repeated name refuses its batch, unless it's nested too deep to be compared" {
+  with_server(() => {
+    admin = signed_in("admin")
+    east = with_key("east", fit_gauge(admin, "deck-4", "east"))
+    repeated = `{"a":1,"a":1}`
+    deep = "[".repeat(200) + repeated + "]".repeat(200)
+    accepted = send_entries(east, [reading(1, "0.4"), reading(2, deep)], "deck-4")
+    expect accepted.json_at("stored") == "[1]"
+    expect accepted.json_at("rejected") == `[{"index":1,"field":"width_mm"}]`
+
+    refused = send_entries(east, [reading(3, "0.4"), reading(4, "[{repeated}]")], "deck-4")
+    expect refused.status() == 400 and series_seen_by(admin, "deck-4") == [(1, "0.4")]
+  })
+}
+
 // Ways to write each field's value, where "" leaves the field out.
 table SeqForm | text: Str            | is_good: Bool {
   one         | "1"                  | true

@@ -3,7 +3,7 @@ import tasks
 import server/scenarios { TestClient, power_loss, start, wait }
 import ./scenes {
   fit_gauge, is_conflict, send_batch, send_mark, send_sign_off, send_unmark, series_seen_by,
-  set_watch, signed_in, status_seen_by, with_gauge, with_key,
+  set_watch, signed_in, status_seen_by, with_gauge, with_key, with_server,
 }
 
 with scenarios
@@ -137,6 +137,63 @@ test "a marked breach's sign-off doesn't cover the next breach, even if it's sen
     expect unmarked.int_at("watch.breaches") == 3 and unmarked.json_at("alarm") == "true"
     _ = send_sign_off(eve, "pier-1", 2, 3)
     expect set_watch(eve, "pier-1", 1, "9").int_at("watch.number") == 3
+  })
+}
+
+test "an unmarked breach has to be signed off before the watch can be set again" {
+  with_gauge((eve, north) => {
+    _ = send_batch(north, "pier-1", [(4, "0.7")])
+    _ = set_watch(eve, "pier-1", 1, "0.2")
+    _ = send_sign_off(eve, "pier-1", 1, 1)
+
+    // A number in the path may have leading zeros or a sign.
+    marked = eve.put("/gauges/pier-1/spurious/04", "")
+    expect marked.json_at("spurious") == "[4]" and marked.int_at("watch.number") == 2
+    expect marked.int_at("watch.breaches") == 0 and marked.json_at("alarm") == "false"
+    unmarked = eve.delete("/gauges/pier-1/spurious/+4")
+    expect unmarked.json_at("spurious") == "[]" and unmarked.int_at("watch.breaches") == 1
+    expect unmarked.int_at("watch.signed_off") == 0 and unmarked.json_at("alarm") == "true"
+
+    expect is_conflict(set_watch(eve, "pier-1", 1, "0.2"), "in_alarm")
+    expect send_sign_off(eve, "pier-1", 2, 1).status() == 200
+    again = set_watch(eve, "pier-1", 1, "0.2")
+    expect again.int_at("watch.number") == 3 and again.int_at("watch.breaches") == 1
+    expect again.int_at("watch.signed_off") == 0 and again.json_at("alarm") == "true"
+  })
+}
+
+test "a mark is refused for the first of 404, is_baseline, too_many_marks and in_alarm" {
+  with_server(() => {
+    admin = signed_in("admin")
+    east = with_key("east", fit_gauge(admin, "deck-2", "east"))
+    _ = send_batch(east, "deck-2", List.filled_by(101, i => (i + 1, "0.4")) + [(102, "0.9")])
+    expect set_watch(admin, "deck-2", 1, "0.2").json_at("alarm") == "true"
+    for seq in 2..=101 { expect send_mark(admin, "deck-2", seq).status() == 200 }
+
+    expect send_mark(admin, "deck-2", 103).status() == 404
+    expect is_conflict(send_mark(admin, "deck-2", 1), "is_baseline")
+    expect is_conflict(send_mark(admin, "deck-2", 102), "too_many_marks")
+    expect send_unmark(admin, "deck-2", 2).status() == 200
+    expect is_conflict(send_mark(admin, "deck-2", 102), "in_alarm")
+  })
+}
+
+test "marking and unmarking a breach leave the watch's silence as it was" {
+  with_server(() => {
+    admin = signed_in("admin")
+    east = with_key("east", fit_gauge(admin, "deck-3", "east"))
+    _ = send_batch(east, "deck-3", [(10, "0.4"), (11, "0.7")])
+    _ = set_watch(admin, "deck-3", 10, "0.2", silent_after_s: 4)
+    _ = send_sign_off(admin, "deck-3", 1, 1)
+
+    wait(3s)
+    expect send_batch(east, "deck-3", [(1, "0.4")]).json_at("stored") == "[1]"
+    marked = send_mark(admin, "deck-3", 11)
+    expect marked.int_at("watch.number") == 2 and marked.json_at("silent") == "false"
+    wait(2s)
+    expect status_seen_by(admin, "deck-3").json_at("silent") == "true"
+    unmarked = send_unmark(admin, "deck-3", 11)
+    expect unmarked.json_at("silent") == "true" and unmarked.json_at("alarm") == "true"
   })
 }
 
