@@ -9,8 +9,9 @@ import ./entries
 import ./series { Seq }
 import ./state { database, State }
 import ./statuses { status_of }
+import ./tallies { Limit, Threshold }
 import ./uploads { Quota }
-import ./watches { Limit, Note, SignOff, Silence, Threshold, Watch }
+import ./watches { Note, SignOff, Silence, Watch }
 
 pub fn add_routes(edit router: http.Router<Text>) {
   router.write("DELETE /gauges/:gauge/watch", delete_watch)

@@ -6,7 +6,7 @@ import tasks
 import server/http { Request, Response }
 import ./series { Marks, PageSize }
 import ./state { State }
-import ./watches { Tally, Threshold }
+import ./tallies { Tally, Threshold }
 
 // A full gauge takes seconds to read, and others may be ahead of it.
 pub const time_limit = 5m

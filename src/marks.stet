@@ -8,8 +8,8 @@ import ./drafts
 import ./series { Marks, PageSize, Seq, max_marks }
 import ./state { database, State }
 import ./statuses { status_of }
+import ./tallies { adds_mark }
 import ./uploads { Quota }
-import ./watches { adds_mark }
 
 pub fn add_routes(edit router: http.Router<Text>) {
   router.with(http.Options { time_limit: drafts.time_limit }, group => {
@@ -82,7 +82,7 @@ fn mark(edit state: State, gauge: Str, seq: Seq, count: PageSize) {
 
     watch = was.without(seq, stored_reading(state, gauge, seq), marks, peak)
     prove if (old state).is_valid() { watch.tally.is_true_of(state.readings, gauge) } by {
-      watches.marking(was.tally, watch.tally, redone, seq, state.readings, gauge)
+      tallies.marking(was.tally, watch.tally, redone, seq, state.readings, gauge)
     }
 
     state.watches.put(gauge, watch)

@@ -2,7 +2,8 @@
 import server/saved_state { Tx }
 import server/store
 import ./series
-import ./watches { SignOff, Tally, Watch }
+import ./tallies { Tally }
+import ./watches { SignOff, Watch }
 
 const name_letters = ascii_set_where(c => c is 'a'..='z' | 'A'..='Z' | '0'..='9' | '-' | '_')
 

@@ -6,8 +6,8 @@ fn reading(width_mm: series.Millimeters) -> series.Reading {
   series.Reading { taken_at: time.Timestamp.of(Moment.epoch()), width_mm }
 }
 
-fn watch(number: Size, breaches: Size, signed_off: Size, limit_mm: watches.Limit = 1) -> Watch {
-  threshold = watches.Threshold { baseline_seq: 1, baseline_mm: 0.41, limit_mm }
+fn watch(number: Size, breaches: Size, signed_off: Size, limit_mm: tallies.Limit = 1) -> Watch {
+  threshold = tallies.Threshold { baseline_seq: 1, baseline_mm: 0.41, limit_mm }
   tally = Tally { threshold, through: series.last_seq, breaches }
   Watch { number, silent_after_s: 60, set_at: Moment.epoch(), tally, signed_off }
 }

@@ -10,7 +10,7 @@ import server/verbs { Verbs }
 import ./entries { Entry, Rejection, good_readings }
 import ./series { Merged, Sent }
 import ./state { database, State }
-import ./watches
+import ./tallies
 
 pub fn add_routes(edit router: http.Router<Text>) {
   // A busy server skips a queued write whose client has left, and it can't tell that from a
@@ -200,14 +200,14 @@ fn accept(
 
   spec before = state
   merged = series.merge(edit state.readings, gauge, good_readings(batch))
-  prove watches.is_distinct(merged.stored)
-  prove every name: Text, tally: watches.Tally {
+  prove tallies.is_distinct(merged.stored)
+  prove every name: Text, tally: tallies.Tally {
     if tally.is_true_of(before.readings, name) {
       tally.lacks_only(if name == gauge { merged.stored } else { [] }, state.readings, name)
     }
   } by {
     if tally.is_true_of(before.readings, name) {
-      watches.storing(
+      tallies.storing(
         tally,
         if name == gauge { merged.stored } else { [] },
         before.readings,

@@ -1,6 +1,6 @@
 test "silence begins at the very moment that its time has passed" {
   set_at = Moment.from_seconds(1000)
-  threshold = Threshold { baseline_seq: 1, baseline_mm: 0, limit_mm: 1 }
+  threshold = tallies.Threshold { baseline_seq: 1, baseline_mm: 0, limit_mm: 1 }
   watch = Watch { number: 1, silent_after_s: 60, set_at, tally: Tally(threshold, []) }
 
   // A gauge whose readings are all from an older release has no time of last storing.
