@@ -12,14 +12,15 @@ import server/members
 import server/saved_state
 import server/saved_state_disk
 import ./accounts
-import ./alarms
 import ./downloads
 import ./drafts
 import ./gauges
 import ./loggers
 import ./marks
+import ./sign_offs
 import ./statuses
 import ./uploads
+import ./watch_routes
 import ./state { admin_role, database, State }
 
 // A streamed reply can outlast its caller's access. So whatever it has read is sent only if they
@@ -35,13 +36,14 @@ claim never uses http.Stream.write except [http.Stream.send_with, http.BodyWrite
 
 fn add_routes(edit router: http.Router<Text>) {
   accounts.add_routes(edit router)
-  alarms.add_routes(edit router)
   downloads.add_routes(edit router)
   gauges.add_routes(edit router)
   loggers.add_routes(edit router)
   marks.add_routes(edit router)
+  sign_offs.add_routes(edit router)
   statuses.add_routes(edit router)
   uploads.add_routes(edit router)
+  watch_routes.add_routes(edit router)
   router.health("/healthz", () => true)
 }
 

@@ -3,13 +3,13 @@ import error
 import settings
 import server/http { Request, Response, SignedIn }
 import server/verbs { Verbs }
-import ./alarms
 import ./drafts
 import ./series { Marks, PageSize, Seq, max_marks }
 import ./state { database, State }
 import ./statuses { status_of }
 import ./tallies { adds_mark }
 import ./uploads { Quota }
+import ./watches { in_alarm }
 
 pub fn add_routes(edit router: http.Router<Text>) {
   router.with(http.Options { time_limit: drafts.time_limit }, group => {
@@ -111,7 +111,7 @@ fn marks_with(state: State, gauge: Str, seq: Seq) -> Marks {
 
   // Only a sign-off ends an alarm. It records just a count, so any breach may be an unseen one.
   if watch is some(set) and set.is_in_alarm() and set.tally.threshold.is_breached_by(seq, reading) {
-    fail alarms.in_alarm()
+    fail in_alarm()
   }
 
   (marks + [seq]).sorted()

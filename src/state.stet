@@ -1,9 +1,10 @@
 // The stored data, and the rules that every change to it has to follow.
+import json { Json }
 import server/saved_state { Tx }
 import server/store
 import ./series
 import ./tallies { Tally }
-import ./watches { SignOff, Watch }
+import ./watches { Watch }
 
 const name_letters = ascii_set_where(c => c is 'a'..='z' | 'A'..='Z' | '0'..='9' | '-' | '_')
 
@@ -16,6 +17,11 @@ pub type Bridge = Text where not it.is_blank() and it.size <= 200, "must be 1 to
 
 // `logger` names the one logger that may add readings.
 pub data Gauge { bridge: Bridge, logger: Name }
+
+pub type Note = Text where not it.is_blank() and it.size <= 500, "must be 1 to 500 bytes of text"
+
+// `by` is a name and not an id, so that it outlasts the account.
+pub data SignOff is Json { by: Text, at: Moment, note: Note }
 
 pub type State {
   pub gauges: store.Table<Text, Gauge> = store.Table(),

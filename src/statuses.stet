@@ -7,8 +7,8 @@ import server/http { Request, SignedIn }
 import server/verbs { Verbs }
 import ./gauges
 import ./series { Reading }
-import ./state { database, State }
-import ./watches { SignOff, Watch }
+import ./state { database, SignOff, State }
+import ./watches { Watch }
 
 pub fn add_routes(edit router: http.Router<Text>) {
   router.read("GET /gauges/:gauge/status", show)

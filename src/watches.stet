@@ -1,5 +1,5 @@
 // A watch on a gauge, which keeps count of the readings that have grown past its limit.
-import json { Json }
+import error
 import ./series { Marks, Reading, Seq }
 import ./tallies { Peak, Tally }
 
@@ -19,6 +19,11 @@ pub data Watch {
 } where signed_off <= tally.breaches
 
 pub fn Watch.is_in_alarm(self) -> Bool { @tally.breaches > @signed_off }
+
+// The refusal for a change that would end an alarm, or take a breach from it.
+pub fn in_alarm() -> error.Error {
+  error.conflict("the watch's breaches have to be signed off first", code: "in_alarm")
+}
 
 // Returns whether this is the same watch as `earlier`, with at least its breaches.
 pub fn Watch.carries_on_from(self, earlier: Watch) -> Bool {
@@ -68,8 +73,3 @@ pub fn Watch.note_upload(edit self, stored: [Int], last_stored_at: Moment?, now:
   is_watched = stored.any(seq => seq > @tally.threshold.baseline_seq)
   @quiet_since = if is_watched { now } else { @silence_start(last_stored_at) }
 }
-
-pub type Note = Text where not it.is_blank() and it.size <= 500, "must be 1 to 500 bytes of text"
-
-// `by` is a name and not an id, so that it outlasts the account.
-pub data SignOff is Json { by: Text, at: Moment, note: Note }
