@@ -58,7 +58,7 @@ fn mark(edit state: State, gauge: Str, seq: Seq, count: PageSize) {
       and (seq == was.tally.threshold.baseline_seq
         or (was.is_in_alarm()
           and seq > was.tally.threshold.baseline_seq
-          and was.tally.threshold.is_breach(row)))
+          and was.tally.threshold.reaches_limit(row)))
     fails == (row is none or is_needed or (old state).marks_of(gauge).size == 100)
   }
 

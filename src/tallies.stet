@@ -77,7 +77,7 @@ pub fn Tally.add_stored(edit self, readings: Readings, gauge: Str, stored: [Int]
   claim every seq in stored {
     if @threshold.baseline_seq < seq <= @through
         and not @marks.has(seq)
-        and @threshold.is_breach(readings.row((gauge, seq))) {
+        and @threshold.reaches_limit(readings.row((gauge, seq))) {
       @breaches > old @breaches
     }
   }
@@ -120,7 +120,7 @@ fn Tally.add(edit self, seq: Int, reading: Reading) {
   claim @follows(old self, seq, reading)
 
   if @marks.has(seq) { return }
-  if @threshold.growth_of(reading) >= @threshold.limit_mm.units { @breaches += 1 }
+  if @threshold.is_breached_by(seq, reading) { @breaches += 1 }
 
   is_peak = match @peak {
     none => true

@@ -38,10 +38,11 @@ pub spec fn Tally.lacks_only(self, pending: [Int], readings: Readings, gauge: St
 }
 
 spec fn Tally.counts(self, seq: Int, readings: Readings, gauge: Str) -> Bool {
-  not @marks.has(seq) and @threshold.is_breach(readings.row((gauge, seq)))
+  not @marks.has(seq) and @threshold.reaches_limit(readings.row((gauge, seq)))
 }
 
-pub spec fn Threshold.is_breach(self, row: Reading?) -> Bool {
+// This is about the width alone. To be a breach, a reading also has to come after the baseline.
+pub spec fn Threshold.reaches_limit(self, row: Reading?) -> Bool {
   row is some(reading) and reading.width_mm.units - @baseline_mm.units >= @limit_mm.units
 }
 
@@ -56,11 +57,12 @@ pub spec fn is_distinct(numbers: [Int]) -> Bool {
 // Whether this is `before` with one more reading.
 spec fn Tally.follows(self, before: Tally, seq: Int, reading: Reading) -> Bool {
   is_marked = before.marks.has(seq)
+  is_breach = seq > @threshold.baseline_seq and @threshold.reaches_limit(reading)
   keeps_peak = is_marked or (before.peak is some(peak) and peak.is_at_least(seq, reading))
   @threshold == before.threshold
     and @through == before.through
     and @marks == before.marks
-    and @breaches == before.breaches + Int(not is_marked and @threshold.is_breach(reading))
+    and @breaches == before.breaches + Int(not is_marked and is_breach)
     and if keeps_peak {
       @peak == before.peak
     } else {

@@ -156,7 +156,8 @@ fn accept(
   claim if succeeds and (old state).is_valid() and (old state).watches.row(gauge) is some(was) {
     threshold = was.tally.threshold
     every seq in result.merged.value.stored {
-      if seq > threshold.baseline_seq and threshold.is_breach(state.readings.row((gauge, seq))) {
+      if seq > threshold.baseline_seq
+          and threshold.reaches_limit(state.readings.row((gauge, seq))) {
         state.watches.row(gauge) is some(watch) and watch.tally.breaches > watch.signed_off
       }
     }
