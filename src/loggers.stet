@@ -7,7 +7,7 @@ import server/api_keys
 import server/http { Request, Response, Staff }
 import server/members
 import server/verbs { Verbs }
-import ./state { admin_role, caller_id_of, database, Name }
+import ./state { admin_role, caller_id_of, database, Name, State }
 
 pub fn add_routes(edit router: http.Router<Text>) {
   router.read("GET /loggers", list)
@@ -32,6 +32,12 @@ fn list(_: Staff<Text>, request: Request) -> Loggers {
 
     Loggers { loggers }
   })
+}
+
+// Records that the caller's key has stored a reading. A later time that's on record stays, since
+// the clock may have been set back.
+pub fn record_key_use(edit state: State, caller_id: Str, now: Moment) {
+  state.key_stored_at.put(caller_id, max(now, state.key_stored_at.get(caller_id) else now))
 }
 
 data Issued is Json { logger: Text }

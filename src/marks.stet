@@ -51,7 +51,8 @@ fn mark(edit state: State, gauge: Str, seq: Seq, count: PageSize) {
     adds_mark((old state).marks_of(gauge), state.marks_of(gauge), seq)
   }
 
-  // A new mark is refused for just these reasons.
+  // A new mark is refused for just these reasons. The 100 is written out so that a mistake in
+  // `max_marks` breaks the proof.
   claim if not (old state).marks_of(gauge).has(seq) {
     row = (old state).readings.row((gauge, seq))
     is_needed = (old state).watches.row(gauge) is some(was)

@@ -1,7 +1,7 @@
 // A tally of a series, which counts the readings that have grown past a limit and finds the widest.
 part tally_specs, tally_lemmas
 
-import ./series { Marks, Millimeters, Reading, Readings, Seq }
+import ./series { Marks, Merged, Millimeters, Reading, Readings, Sent, Seq }
 
 pub type Limit = Millimeters where it > 0
 

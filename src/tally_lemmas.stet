@@ -51,7 +51,7 @@ proof fn widening(before: Tally, after: Tally, numbers: [Int], readings: Reading
 }
 
 // A tally that was true before a merge lacks only the readings that it stored.
-pub proof fn storing(tally: Tally, stored: [Int], before: Readings, after: Readings, gauge: Str) {
+proof fn storing(tally: Tally, stored: [Int], before: Readings, after: Readings, gauge: Str) {
   require tally.is_true_of(before, gauge)
   require every seq: Int {
     if stored.has(seq) {
@@ -62,6 +62,22 @@ pub proof fn storing(tally: Tally, stored: [Int], before: Readings, after: Readi
   }
 
   claim tally.lacks_only(stored, after, gauge)
+}
+
+// That goes for every tally of the batch's gauge, and those of other gauges lack nothing.
+pub proof fn merging(merged: Merged, before: Readings, after: Readings, gauge: Str, batch: [Sent]) {
+  require series.is_merged(before, after, gauge, batch)
+  require merged.is_true_of(before, after, gauge, batch)
+  claim is_distinct(merged.stored)
+  claim every name: Text, tally: Tally {
+    if tally.is_true_of(before, name) {
+      tally.lacks_only(if name == gauge { merged.stored } else { [] }, after, name)
+    }
+  } by {
+    if tally.is_true_of(before, name) {
+      storing(tally, if name == gauge { merged.stored } else { [] }, before, after, name)
+    }
+  }
 }
 
 // A mark takes at most its own reading from the count. The peak stays unless it's the one marked,

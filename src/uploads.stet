@@ -8,6 +8,7 @@ import server/rules
 import server/saved_state
 import server/verbs { Verbs }
 import ./entries { Entry, Rejection, good_readings }
+import ./loggers
 import ./series { Merged, Sent }
 import ./state { database, State }
 import ./tallies
@@ -99,7 +100,8 @@ fn accept(
   quota: Int,
   now: Moment,
 ) -> Acknowledgment {
-  // No route can hand over a larger batch, counting its bad entries too.
+  // No route can hand over a larger batch, counting its bad entries too. The number is written out
+  // so that a mistake in `entries.max_entries` breaks the proof.
   proved require batch.size <= 5000
 
   // The good readings go into that gauge's series, and the acknowledgment says what became of them.
@@ -199,46 +201,34 @@ fn accept(
 
   if not state.is_logger_of(caller_id, gauge) { fail not_your_gauge() }
 
-  spec before = state
-  merged = series.merge(edit state.readings, gauge, good_readings(batch))
-  prove tallies.is_distinct(merged.stored)
-  prove every name: Text, tally: tallies.Tally {
-    if tally.is_true_of(before.readings, name) {
-      tally.lacks_only(if name == gauge { merged.stored } else { [] }, state.readings, name)
-    }
-  } by {
-    if tally.is_true_of(before.readings, name) {
-      tallies.storing(
-        tally,
-        if name == gauge { merged.stored } else { [] },
-        before.readings,
-        state.readings,
-        name,
-      )
-    }
-  }
-
+  merged = add_readings(edit state, gauge, good_readings(batch), quota)
   if not merged.stored.is_empty() {
-    if state.readings.count_under(gauge) > quota {
-      fail error.conflict("a gauge may have at most {quota} readings", code: "gauge_full")
-    }
-
-    _ = state.watches.update(gauge, watch => {
-      watch.tally.add_stored(state.readings, gauge, merged.stored)
-      watch.note_upload(merged.stored, state.last_stored_at.get(gauge), now)
-    })
-
-    state.last_stored_at.put(gauge, now)
-
-    // The clock may have been set back.
-    state.key_stored_at.put(caller_id, max(now, state.key_stored_at.get(caller_id) else now))
-    _ = state.draft_tallies.update(
-      gauge,
-      tally => tally.add_stored(state.readings, gauge, merged.stored),
-    )
+    record_time(edit state, gauge, merged.stored, now)
+    loggers.record_key_use(edit state, caller_id, now)
   }
 
   Acknowledgment { merged: Flat(merged), rejected: entries.rejections(batch) }
+}
+
+// Merges `batch` into the gauge's series, and counts what's new in its watch and in any draft.
+fn add_readings(edit state: State, gauge: Str, batch: [Sent], quota: Int) -> Merged {
+  merged = series.merge(edit state.readings, gauge, batch)
+  if merged.stored.is_empty() { return merged }
+  if state.readings.count_under(gauge) > quota {
+    fail error.conflict("a gauge may have at most {quota} readings", code: "gauge_full")
+  }
+
+  proof tallies.merging(merged, (old state).readings, state.readings, gauge, batch)
+  stored = merged.stored
+  _ = state.watches.update(gauge, watch => watch.tally.add_stored(state.readings, gauge, stored))
+  _ = state.draft_tallies.update(gauge, draft => draft.add_stored(state.readings, gauge, stored))
+  merged
+}
+
+fn record_time(edit state: State, gauge: Str, stored: [Int], now: Moment) {
+  stored_before_at = state.last_stored_at.get(gauge)
+  state.last_stored_at.put(gauge, now)
+  _ = state.watches.update(gauge, watch => watch.note_upload(stored, stored_before_at, now))
 }
 
 spec fn overfills(readings: series.Readings, gauge: Str, batch: [Sent], quota: Int) -> Bool {
