@@ -1,4 +1,6 @@
 // The route that loggers send their batches to.
+part upload_specs
+
 import error
 import format { Flat }
 import json { Json }
@@ -104,78 +106,23 @@ fn accept(
   // so that a mistake in `entries.max_entries` breaks the proof.
   proved require batch.size <= 5000
 
-  // The good readings go into that gauge's series, and the acknowledgment says what became of them.
+  claim changes_only_upload_tables(old state, state)
+  claim if succeeds and (old state).is_valid() { state.is_valid() }
   claim if succeeds {
-    series.is_merged((old state).readings, state.readings, gauge, good_readings(batch))
-      and result.merged.value.is_true_of(
-        (old state).readings,
-        state.readings,
-        gauge,
-        good_readings(batch),
-      )
+    result.is_true_of((old state).readings, state.readings, gauge, batch)
   }
 
-  // It lists the bad ones too, and so reports each entry once.
   claim if succeeds {
-    Merged { stored, duplicates, conflicts } = result.merged.value
-    entries.lists_bad_entries(result.rejected, batch)
-      and stored.size + duplicates.size + conflicts.size + result.rejected.size == batch.size
-  }
-
-  // Only a stored reading affects a status, and only its own gauge's.
-  claim identical(state, State {
-    ..old state,
-    key_stored_at: state.key_stored_at,
-    readings: state.readings,
-    last_stored_at: state.last_stored_at,
-    watches: state.watches,
-    draft_tallies: state.draft_tallies,
-  })
-
-  claim if succeeds {
-    if result.merged.value.stored.is_empty() {
+    stored = result.merged.value.stored
+    if stored.is_empty() {
       identical(state, old state)
     } else {
-      state.last_stored_at.row(gauge) == some(now)
-        and state.last_stored_at.differs_only_at((old state).last_stored_at, gauge)
-        and every other: Text {
-          if other != gauge { state.watches.row(other) == (old state).watches.row(other) }
-        }
-    }
-  }
-
-  // A key that stores a reading is on record as used by then, and no key's record goes back.
-  claim if succeeds and not result.merged.value.stored.is_empty() {
-    state.key_stored_at.differs_only_at((old state).key_stored_at, caller_id)
-      and state.key_stored_at.row(caller_id) is some(used_at)
-      and used_at >= now
-      and if (old state).key_stored_at.row(caller_id) is some(earlier) { used_at >= earlier }
-  }
-
-  claim if succeeds and (old state).is_valid() { state.is_valid() }
-
-  // A breach that's acknowledged as stored leaves its gauge in alarm, whatever had been signed off.
-  claim if succeeds and (old state).is_valid() and (old state).watches.row(gauge) is some(was) {
-    threshold = was.tally.threshold
-    every seq in result.merged.value.stored {
-      if seq > threshold.baseline_seq
-          and threshold.reaches_limit(state.readings.row((gauge, seq))) {
-        state.watches.row(gauge) is some(watch) and watch.tally.breaches > watch.signed_off
-      }
-    }
-  }
-
-  // A reading that's stored above the baseline restarts the watch's silence. After any other
-  // upload, the gauge turns silent just when it would have.
-  claim if succeeds and (old state).watches.row(gauge) is some(was) {
-    restarts = any seq in result.merged.value.stored { seq > was.tally.threshold.baseline_seq }
-    state.watches.row(gauge) is some(watch) and every later: Moment {
-      watch.is_silent(state.last_stored_at.row(gauge), later)
-        == if restarts {
-          later - now >= Duration.from_seconds(was.silent_after_s)
-        } else {
-          was.is_silent((old state).last_stored_at.row(gauge), later)
-        }
+      series.series_size(state.readings, gauge) <= quota
+        and sets_last_stored_at(old state, state, gauge, now)
+        and keeps_other_watches(old state, state, gauge)
+        and records_key_use(old state, state, caller_id, now)
+        and raises_alarm_for_breaches(old state, state, gauge, stored)
+        and restarts_silence_above_baseline(old state, state, gauge, stored, now)
     }
   }
 
@@ -188,11 +135,7 @@ fn accept(
     succeeds
   }
 
-  // No gauge grows past its quota, and however full it is, a resend is acknowledged.
-  claim if succeeds and not result.merged.value.stored.is_empty() {
-    series.series_size(state.readings, gauge) <= quota
-  }
-
+  // However full its gauge is, a resend is acknowledged.
   claim if (old state).is_logger_of(caller_id, gauge) and every sent in good_readings(batch) {
     (old state).readings.row((gauge, sent.seq)) is not none
   } {
@@ -229,9 +172,4 @@ fn record_time(edit state: State, gauge: Str, stored: [Int], now: Moment) {
   stored_before_at = state.last_stored_at.get(gauge)
   state.last_stored_at.put(gauge, now)
   _ = state.watches.update(gauge, watch => watch.note_upload(stored, stored_before_at, now))
-}
-
-spec fn overfills(readings: series.Readings, gauge: Str, batch: [Sent], quota: Int) -> Bool {
-  new_count = series.count_new(readings, gauge, batch)
-  new_count > 0 and series.series_size(readings, gauge) + new_count > quota
 }
