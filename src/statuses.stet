@@ -7,6 +7,7 @@ import server/http { Request, SignedIn }
 import server/verbs { Verbs }
 import ./gauges
 import ./series { Reading }
+import ./silence { is_silent }
 import ./state { database, SignOff, State }
 import ./watches { Watch }
 
@@ -98,7 +99,7 @@ pub fn status_of(state: State, name: Str, now: Moment) -> Status {
         and shown.signed_off == stored.signed_off
         and shown.peak?.seq == stored.tally.peak?.seq
         and result.alarm == (shown.breaches > shown.signed_off)
-        and result.silent == stored.is_silent(state.last_stored_at.row(name), now)
+        and result.silent == is_silent(state, name, now)
     }
   }
 
@@ -134,10 +135,6 @@ fn needs_attention(state: State, gauge: Str, now: Moment) -> Bool {
 
 fn is_in_alarm(state: State, gauge: Str) -> Bool {
   state.watches.get(gauge) is some(watch) and watch.is_in_alarm()
-}
-
-fn is_silent(state: State, gauge: Str, now: Moment) -> Bool {
-  state.watches.get(gauge) is some(watch) and watch.is_silent(state.last_stored_at.get(gauge), now)
 }
 
 fn watch_view(watch: Watch, latest: Reading) -> WatchView {

@@ -77,12 +77,12 @@ spec fn restarts_silence_above_baseline(
 ) -> Bool {
   if before.watches.row(gauge) is some(was) {
     restarts = any seq in stored { seq > was.tally.threshold.baseline_seq }
-    after.watches.row(gauge) is some(watch) and every later: Moment {
-      watch.is_silent(after.last_stored_at.row(gauge), later)
+    after.watches.row(gauge) is not none and every later: Moment {
+      silence.is_silent(after, gauge, later)
         == if restarts {
           later - now >= Duration.from_seconds(was.silent_after_s)
         } else {
-          was.is_silent(before.last_stored_at.row(gauge), later)
+          silence.is_silent(before, gauge, later)
         }
     }
   }

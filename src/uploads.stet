@@ -12,6 +12,7 @@ import server/verbs { Verbs }
 import ./entries { Entry, Rejection, good_readings }
 import ./loggers
 import ./series { Merged, Sent }
+import ./silence
 import ./state { database, State }
 import ./tallies
 
@@ -146,7 +147,7 @@ fn accept(
 
   merged = add_readings(edit state, gauge, good_readings(batch), quota)
   if not merged.stored.is_empty() {
-    record_time(edit state, gauge, merged.stored, now)
+    silence.record_upload(edit state, gauge, merged.stored, now)
     loggers.record_key_use(edit state, caller_id, now)
   }
 
@@ -166,10 +167,4 @@ fn add_readings(edit state: State, gauge: Str, batch: [Sent], quota: Int) -> Mer
   _ = state.watches.update(gauge, watch => watch.tally.add_stored(state.readings, gauge, stored))
   _ = state.draft_tallies.update(gauge, draft => draft.add_stored(state.readings, gauge, stored))
   merged
-}
-
-fn record_time(edit state: State, gauge: Str, stored: [Int], now: Moment) {
-  stored_before_at = state.last_stored_at.get(gauge)
-  state.last_stored_at.put(gauge, now)
-  _ = state.watches.update(gauge, watch => watch.note_upload(stored, stored_before_at, now))
 }

@@ -7,6 +7,7 @@ import server/verbs { Verbs }
 import ./drafts
 import ./entries
 import ./series { Seq }
+import ./silence
 import ./state { database, State }
 import ./statuses { status_of }
 import ./tallies { Limit, Threshold }
@@ -61,6 +62,7 @@ fn start_watch(edit state: State, gauge: Str, terms: Terms, count: series.PageSi
       and watch.silent_after_s == terms.silent_after_s
       and watch.number == ((old state).watches_set.row(gauge) else 0) + 1
       and watch.signed_off == 0
+      and watch.quiet_since == some((old state).last_stored_at.row(gauge) else now)
   }
 
   threshold = threshold_for(state, gauge, terms)
@@ -72,6 +74,7 @@ fn start_watch(edit state: State, gauge: Str, terms: Terms, count: series.PageSi
     silent_after_s: terms.silent_after_s,
     set_at: now,
     tally,
+    quiet_since: silence.start_for_new_watch(state, gauge, now),
   })
 }
 

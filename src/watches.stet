@@ -9,12 +9,11 @@ pub type Silence = Int where 1 <= it <= 31_536_000
 pub data Watch {
   number: Size,
   silent_after_s: Silence,
-  set_at: Moment,
+  set_at: Moment,  // This is read only in older data.
   tally: Tally,
   signed_off: Size = 0,
 
-  // When its silence began. Until an upload sets this, it's the gauge's `last_stored_at`, or
-  // failing that `set_at`.
+  // When its silence began. It's none only in older data, which silence.stet deals with.
   quiet_since: Moment? = none,
 } where signed_off <= tally.breaches
 
@@ -57,19 +56,4 @@ pub fn Watch.drops_breach_of(self, earlier: Watch) -> Bool {
     and @tally.marks.size == earlier.tally.marks.size + 1
     and @tally.breaches == earlier.tally.breaches - 1
     and @signed_off == earlier.signed_off - 1
-}
-
-pub fn Watch.is_silent(self, last_stored_at: Moment?, now: Moment) -> Bool {
-  now - @silence_start(last_stored_at) >= Duration.from_seconds(@silent_after_s)
-}
-
-fn Watch.silence_start(self, last_stored_at: Moment?) -> Moment {
-  @quiet_since else last_stored_at else @set_at
-}
-
-// An upload has stored these numbers, and `last_stored_at` is from before it. Those below the
-// baseline can't be breaches, so they don't show that the crack is still being watched.
-pub fn Watch.note_upload(edit self, stored: [Int], last_stored_at: Moment?, now: Moment) {
-  is_watched = stored.any(seq => seq > @tally.threshold.baseline_seq)
-  @quiet_since = if is_watched { now } else { @silence_start(last_stored_at) }
 }
