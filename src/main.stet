@@ -51,9 +51,9 @@ fn sign_in(request: http.SignInRequest) -> auth.SignIn<Text> {
   members.identify_caller(request, database.members())
 }
 
-pub fn main() { serve(uploads.Quota {}) }
+pub fn main() { serve(uploads.Quota {}, drafts.Pace {}) }
 
-pub fn serve(quota: uploads.Quota) {
+pub fn serve(quota: uploads.Quota, pace: drafts.Pace) {
   system.private_file_modes()  // so that this machine's other users can't read what it saves
   host = settings.host("HOST") else "127.0.0.1"
   port = settings.port("PORT") else 8080
@@ -63,6 +63,7 @@ pub fn serve(quota: uploads.Quota) {
   http_config.validate(host)
   with saved_state.Store = saved_state_disk.open(database),
       settings.Given = settings.give(quota),
+      settings.Given = settings.give(pace),
       drafts.Turns = semaphore.Semaphore.new(1) {
     role = accounts.role_for_admin(settings.text("ADMIN_NAME") else "", database.members())
     members.add_admin_from_env("ADMIN_NAME", "ADMIN_PASSWORD", database, role)

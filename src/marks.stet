@@ -1,14 +1,12 @@
 // The routes by which engineers mark a reading as spurious, so that statuses ignore it.
 import error
-import settings
 import server/http { Request, Response, SignedIn }
 import server/verbs { Verbs }
 import ./drafts
-import ./series { Marks, PageSize, Seq, max_marks }
+import ./series { Marks, Seq, max_marks }
 import ./state { database, State }
 import ./statuses { status_of }
 import ./tallies { adds_mark }
-import ./uploads { Quota }
 import ./watches { in_alarm }
 
 pub fn add_routes(edit router: http.Router<Text>) {
@@ -19,30 +17,28 @@ pub fn add_routes(edit router: http.Router<Text>) {
 }
 
 fn put_mark(caller: SignedIn<Text>, request: Request, gauge: Str, seq: Seq) -> Response {
-  count = settings.Given<Quota>.get().readings_per_step
-  drafts.in_turn(request, () => {
-    while database.change(caller, (state, _) => draft(edit state, gauge, seq, count)) {}
-
-    database.write(request, caller, (state, tx) => {
-      mark(edit state, gauge, seq, count)
-      http.json_of(200, status_of(state, gauge, tx.now))
-    })
-  })
+  drafts.draft_then_write(
+    request,
+    caller,
+    gauge,
+    state => draft(edit state, gauge, seq),
+    (state, _) => mark(edit state, gauge, seq),
+  )
 }
 
-// Only a mark on the peak needs the series read again, to find the next widest. This tallies up to
-// `count` more readings for that, and returns whether to go on. It leaves any refusal to the write.
-fn draft(edit state: State, gauge: Str, seq: Seq, count: PageSize) -> Bool {
+// Only a mark on the peak needs the series read again, to find the next widest. This takes a step
+// through it, and returns whether to go on.
+fn draft(edit state: State, gauge: Str, seq: Seq) -> Bool {
   claim identical(state, State { ..old state, draft_tallies: state.draft_tallies })
 
   watch = state.watches.get(gauge) else return false
   if watch.tally.peak?.seq != seq { return false }
 
   marks = marks_with(state, gauge, seq) catch _ { return false }
-  drafts.advance(edit state, gauge, watch.tally.threshold, marks, count)
+  drafts.advance(edit state, gauge, watch.tally.threshold, marks)
 }
 
-fn mark(edit state: State, gauge: Str, seq: Seq, count: PageSize) {
+fn mark(edit state: State, gauge: Str, seq: Seq) {
   claim changes_only_statuses(old state, state, gauge)
   claim if succeeds and (old state).is_valid() { state.is_valid() }
   claim if (old state).marks_of(gauge).has(seq) {
@@ -76,7 +72,7 @@ fn mark(edit state: State, gauge: Str, seq: Seq, count: PageSize) {
     spec var redone = was.tally
     var peak = was.tally.peak
     if peak?.seq == seq {
-      tally = drafts.finish(edit state, gauge, was.tally.threshold, marks, count)
+      tally = drafts.finish(edit state, gauge, was.tally.threshold, marks)
       spec redone = tally
       peak = tally.peak
     }

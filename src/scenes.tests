@@ -5,6 +5,7 @@ import time
 import server/scenarios {
   Reply, TestClient, anonymous, as_user, kill, power_loss, send_sigterm, start,
 }
+import ./drafts { Pace }
 import ./main
 import ./uploads { Quota }
 
@@ -18,7 +19,7 @@ pub fn with_quota(readings_per_gauge: Int, scene: fn()) {
 }
 
 fn serve_with_quota(readings_per_gauge: Int) -> u8 {
-  main.serve(Quota { readings_per_gauge, readings_per_step: 2 })
+  main.serve(Quota { readings_per_gauge }, Pace { readings_per_step: 2 })
   0
 }
 

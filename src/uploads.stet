@@ -25,13 +25,10 @@ pub fn add_routes(edit router: http.Router<Text>) {
 
 data Acknowledgment is Json { merged: Flat<Merged>, rejected: List<Rejection> }
 
-// Only tests give other values.
+// Only tests give another value.
 pub data Quota {
   // This keeps one faulty logger from filling the disk. It's a reading a minute for 19 years.
   readings_per_gauge: Int = 10_000_000,
-
-  // How many a draft tally reads in one change. That takes about as long as storing a full batch.
-  readings_per_step: series.PageSize = 100_000,
 }
 
 // The store syncs the change to disk before the acknowledgment is sent.

@@ -1,7 +1,6 @@
 // The routes by which engineers set and remove watches.
 import error
 import json { Json }
-import settings
 import server/http { Request, Response, SignedIn }
 import server/verbs { Verbs }
 import ./drafts
@@ -11,7 +10,6 @@ import ./silence
 import ./state { database, State }
 import ./statuses { status_of }
 import ./tallies { Limit, Threshold }
-import ./uploads { Quota }
 import ./watches { Silence, Watch, in_alarm }
 
 pub fn add_routes(edit router: http.Router<Text>) {
@@ -26,15 +24,13 @@ data NewWatch is Json { baseline_seq: Seq, limit_mm: json.RawJson, silent_after_
 fn put_watch(caller: SignedIn<Text>, request: Request, gauge: Str, new: NewWatch) -> Response {
   limit_mm = error.check_field("limit_mm", limit_of(new.limit_mm), "must be a width above 0")
   terms = Terms { baseline_seq: new.baseline_seq, limit_mm, silent_after_s: new.silent_after_s }
-  count = settings.Given<Quota>.get().readings_per_step
-  drafts.in_turn(request, () => {
-    while database.change(caller, (state, _) => draft(edit state, gauge, terms, count)) {}
-
-    database.write(request, caller, (state, tx) => {
-      start_watch(edit state, gauge, terms, count, tx.now)
-      http.json_of(200, status_of(state, gauge, tx.now))
-    })
-  })
+  drafts.draft_then_write(
+    request,
+    caller,
+    gauge,
+    state => draft(edit state, gauge, terms),
+    (state, now) => start_watch(edit state, gauge, terms, now),
+  )
 }
 
 fn limit_of(sent: json.RawJson) -> Limit? {
@@ -44,16 +40,15 @@ fn limit_of(sent: json.RawJson) -> Limit? {
 
 data Terms { baseline_seq: Seq, limit_mm: Limit, silent_after_s: Silence }
 
-// Tallies up to `count` more readings, and returns whether to go on. It leaves any refusal to the
-// write that follows, which may be a repeat that's owed its first reply.
-fn draft(edit state: State, gauge: Str, terms: Terms, count: series.PageSize) -> Bool {
+// Takes a step through the series, and returns whether to go on.
+fn draft(edit state: State, gauge: Str, terms: Terms) -> Bool {
   claim identical(state, State { ..old state, draft_tallies: state.draft_tallies })
 
   threshold = threshold_for(state, gauge, terms) catch _ { return false }
-  drafts.advance(edit state, gauge, threshold, state.marks_of(gauge), count)
+  drafts.advance(edit state, gauge, threshold, state.marks_of(gauge))
 }
 
-fn start_watch(edit state: State, gauge: Str, terms: Terms, count: series.PageSize, now: Moment) {
+fn start_watch(edit state: State, gauge: Str, terms: Terms, now: Moment) {
   // It's set on the terms that were asked for, under the next number.
   claim if succeeds {
     state.watches.row(gauge) is some(watch)
@@ -66,7 +61,7 @@ fn start_watch(edit state: State, gauge: Str, terms: Terms, count: series.PageSi
   }
 
   threshold = threshold_for(state, gauge, terms)
-  tally = drafts.finish(edit state, gauge, threshold, state.marks_of(gauge), count)
+  tally = drafts.finish(edit state, gauge, threshold, state.marks_of(gauge))
   number = (state.watches_set.get(gauge) else 0) + 1
   state.watches_set.put(gauge, number)
   state.watches.put(gauge, Watch {

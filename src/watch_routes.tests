@@ -1,3 +1,4 @@
+import settings
 import tasks
 import time
 import server/scenarios { TestClient, kill, power_loss, start, wait }
@@ -222,13 +223,11 @@ test "a series from an older release is counted, and its silence is timed from i
   }
 
   set_at = Moment.from_seconds(1_000_000)
-  start_watch(
-    edit older,
-    "pier-1",
-    Terms { baseline_seq: 1, limit_mm: 1, silent_after_s: 60 },
-    1,
-    set_at,
-  )
+  terms = Terms { baseline_seq: 1, limit_mm: 1, silent_after_s: 60 }
+  with settings.Given = settings.give(drafts.Pace { readings_per_step: 1 }) {
+    start_watch(edit older, "pier-1", terms, set_at)
+  }
+
   status = status_of(older, "pier-1", set_at + 59s)
   expect status.readings == 3 and status.missing == 1 and status.last_stored_at is none
   expect status.watch?.breaches == 2 and not status.silent
