@@ -9,8 +9,8 @@ import server/scenarios { TestClient, as_user, checkpoint, kill, set_disk_fault,
 import ./main
 import ./state { database }
 import ./scenes {
-  Stop, id_of, start_with_admin, enroll, fit_gauge, send_batch, series_seen_by, signed_in,
-  try_log_in, with_key, with_server,
+  Stop, enroll, fit_logger, id_of, send_batch, series_seen_by, signed_in, start_with_admin,
+  try_log_in, with_server,
 }
 
 with scenarios
@@ -23,7 +23,7 @@ fn admins_seen_by(admin: TestClient) -> List<Text> {
 
 test "a later admin shuts out a thief who has changed an admin's password" {
   with_server(() => {
-    north = with_key("north", fit_gauge(signed_in("admin"), "pier-1", "north"))
+    north = fit_logger(signed_in("admin"), "pier-1", "north")
     eve_id = enroll(signed_in("admin"), "eve").text_at("id")
     (eve, admin_id) = (signed_in("eve"), id_of("admin"))
     change = `{"password":"admin password","new_password":"only I know it"}`
@@ -70,7 +70,7 @@ test "a later admin logs in with the same role as the first, and can do the same
     }
 
     second = signed_in("second")
-    north = with_key("north", fit_gauge(second, "pier-1", "north"))
+    north = fit_logger(second, "pier-1", "north")
     expect send_batch(north, "pier-1", [(1, "0.41")]).status() == 200
     expect second.get("/engineers").json_at("engineers") == "[]"
     expect second.delete("/engineers/{enroll(second, "eve").text_at("id")}").status() == 204
@@ -90,7 +90,7 @@ test "admins are listed by the bytes of their names, so capitals come first" {
 test "what an admin sends while their removal is being saved has no effect" {
   with_server(() => {
     (thief, thief_id) = (signed_in("admin"), id_of("admin"))
-    north = with_key("north", fit_gauge(thief, "pier-1", "north"))
+    north = fit_logger(thief, "pier-1", "north")
     start_with_admin("second")
     second = signed_in("second")
     set_disk_fault(:slow(2s))

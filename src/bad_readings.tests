@@ -3,7 +3,7 @@ import json
 import server/scenarios { Reply, TestClient }
 import ./series { Millimeters }
 import ./scenes {
-  fit_gauge, register_gauge, series_seen_by, set_watch, signed_in, with_gauge, with_key, with_quota,
+  fit_logger, register_gauge, series_seen_by, set_watch, signed_in, with_gauge, with_quota,
   with_server,
 }
 
@@ -27,7 +27,7 @@ fn acknowledgment_of(logger: TestClient, entries: [Text]) -> Text {
 test "a bad reading is rejected alone, and a long width is rounded" {
   with_server(() => {
     admin = signed_in("admin")
-    north = with_key("north", fit_gauge(admin, "pier-1", "north"))
+    north = fit_logger(admin, "pier-1", "north")
 
     bad_date = [reading(1, "0.41"), reading(2, "0.42", "2000-00-00T00:00:00Z"), reading(3, "0.43")]
     expect acknowledgment_of(north, bad_date)
@@ -142,7 +142,7 @@ test "a syntax error's position counts each bare NaN or infinity before it as nu
 test "a repeated name refuses its batch, unless it's nested too deep to be compared" {
   with_server(() => {
     admin = signed_in("admin")
-    east = with_key("east", fit_gauge(admin, "deck-4", "east"))
+    east = fit_logger(admin, "deck-4", "east")
     repeated = `{"a":1,"a":1}`
     deep = "[".repeat(200) + repeated + "]".repeat(200)
     accepted = send_entries(east, [reading(1, "0.4"), reading(2, deep)], "deck-4")
@@ -246,8 +246,8 @@ fn Fields.text(self) -> Text {
 fn expect_bad_readings_change_nothing(quota: Int, batches: [List<Drawn>]) {
   with_quota(quota, () => {
     admin = signed_in("admin")
-    north = with_key("north", fit_gauge(admin, "pier-1", "north"))
-    south = with_key("south", fit_gauge(admin, "pier-2", "south"))
+    north = fit_logger(admin, "pier-1", "north")
+    south = fit_logger(admin, "pier-2", "south")
     for batch in batches {
       var entries = List<Text>(), good = List<Text>(), rejected = List<Text>()
       for index, drawn in batch {
@@ -329,7 +329,7 @@ test "widths at the edges are kept or rejected, however long they are" {
 
   with_server(() => {
     admin = signed_in("admin")
-    north = with_key("north", fit_gauge(admin, "pier-1", "north"))
+    north = fit_logger(admin, "pier-1", "north")
     reply = send_entries(north, List.filled_by(cases.size, i => reading(i, cases[i].0)))
     expect reply.int_at("rejected.size") == cases.count(it => it.1 is none)
     rows = series_seen_by(admin, "pier-1")
@@ -370,7 +370,7 @@ test "any width is kept as the nearest with six places, and a half goes away fro
   set_time_limit(120s)
   with_server(() => {
     admin = signed_in("admin")
-    north = with_key("north", fit_gauge(admin, "pier-1", "north"))
+    north = fit_logger(admin, "pier-1", "north")
     sent = List.filled_by(widths.size, i => reading(i, widths[i].text()))
     expect send_entries(north, sent).status() == 200
     expect series_seen_by(admin, "pier-1").map(row => row.1) == widths.map(width => width.rounded())

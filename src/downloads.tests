@@ -2,8 +2,8 @@ import net
 import tasks
 import server/scenarios { TestClient, anonymous, start, wait }
 import ./scenes {
-  Stop, enroll, fit_gauge, rows_of, send_batch, series_seen_by, signed_in, start_with_admin, id_of,
-  with_key, with_server,
+  Stop, enroll, fit_logger, id_of, rows_of, send_batch, series_seen_by, signed_in, start_with_admin,
+  with_server,
 }
 
 with scenarios
@@ -11,8 +11,8 @@ with scenarios
 test "an engineer's sheet has one gauge's readings, in order and exactly as they were first sent" {
   with_server(() => {
     admin = signed_in("admin")
-    north = with_key("north", fit_gauge(admin, "pier-1", "north"))
-    south = with_key("south", fit_gauge(admin, "pier-10", "south"))
+    north = fit_logger(admin, "pier-1", "north")
+    south = fit_logger(admin, "pier-10", "south")
     _ = enroll(admin, "eve")
     _ = north.post(
       "/gauges/pier-1/readings",
@@ -45,7 +45,7 @@ test "an engineer's sheet has one gauge's readings, in order and exactly as they
 test "a sheet can be narrowed to some numbers" {
   with_server(() => {
     admin = signed_in("admin")
-    north = with_key("north", fit_gauge(admin, "pier-1", "north"))
+    north = fit_logger(admin, "pier-1", "north")
     expect series_seen_by(admin, "pier-1") == []
 
     _ = send_batch(north, "pier-1", [(1, "0.1"), (2, "0.2"), (3, "0.3"), (4, "0.4")])
@@ -58,7 +58,7 @@ test "a sheet can be narrowed to some numbers" {
 test "a stranger and a logger get no sheet, and an unknown gauge has none" {
   with_server(() => {
     admin = signed_in("admin")
-    north = with_key("north", fit_gauge(admin, "pier-1", "north"))
+    north = fit_logger(admin, "pier-1", "north")
     for other in [anonymous(), north] {
       expect other.get("/gauges/pier-1/readings.csv").status() == 401
     }
@@ -70,7 +70,7 @@ test "a stranger and a logger get no sheet, and an unknown gauge has none" {
 test "no reading is skipped or repeated where one page ends and the next begins" {
   with_server(() => {
     admin = signed_in("admin")
-    north = with_key("north", fit_gauge(admin, "pier-1", "north"))
+    north = fit_logger(admin, "pier-1", "north")
     readings = List.filled_by(rows_per_page + 1, seq => (seq, "0.41"))
     expect send_batch(north, "pier-1", readings).status() == 200
     for from in [0, 1] {
@@ -127,8 +127,8 @@ fn unchunk(received: Str) -> Download {
 test "uploads during a download are acknowledged, and the sheet misses no earlier reading" {
   with_server(() => {
     admin = signed_in("admin")
-    north = with_key("north", fit_gauge(admin, "pier-1", "north"))
-    south = with_key("south", fit_gauge(admin, "pier-10", "south"))
+    north = fit_logger(admin, "pier-1", "north")
+    south = fit_logger(admin, "pier-10", "south")
     earlier = store_long_series(north)
 
     // These fall in every page, on both sides of each page's end, and after the last.
@@ -152,7 +152,7 @@ test "uploads during a download are acknowledged, and the sheet misses no earlie
 test "a sheet that's cut off by a stop doesn't pass for a whole one" {
   with_server(() => {
     admin = signed_in("admin")
-    stored = store_long_series(with_key("north", fit_gauge(admin, "pier-1", "north")))
+    stored = store_long_series(fit_logger(admin, "pier-1", "north"))
     stop = each(Stop.all)
     downloaded = download_around(admin, () => stop.run())
     expect not downloaded.is_whole
@@ -167,7 +167,7 @@ test "a sheet that's cut off by a stop doesn't pass for a whole one" {
 test "a shutdown lets a download finish, if its client reads on" {
   with_server(() => {
     admin = signed_in("admin")
-    stored = store_long_series(with_key("north", fit_gauge(admin, "pier-1", "north")))
+    stored = store_long_series(fit_logger(admin, "pier-1", "north"))
     (downloaded, _) = tasks.all(
       () => download_around(admin, () => wait(3s)),
       () => {
@@ -185,7 +185,7 @@ type LossOfAccess = removal | logout | new_password
 test "a session that ends in mid-download gets no reading that's stored afterward" {
   with_server(() => {
     admin = signed_in("admin")
-    north = with_key("north", fit_gauge(admin, "pier-1", "north"))
+    north = fit_logger(admin, "pier-1", "north")
     stored = store_long_series(north)
     id = enroll(admin, "eve").text_at("id")
     eve = signed_in("eve")
@@ -211,7 +211,7 @@ test "a session that ends in mid-download gets no reading that's stored afterwar
 
 test "an admin who's removed in mid-download gets no reading that's stored afterward" {
   with_server(() => {
-    north = with_key("north", fit_gauge(signed_in("admin"), "pier-1", "north"))
+    north = fit_logger(signed_in("admin"), "pier-1", "north")
     stored = store_long_series(north)
     id = id_of("admin")
     start_with_admin("second")
@@ -229,7 +229,7 @@ test "an admin who's removed in mid-download gets no reading that's stored after
 test "a download goes on when other sessions end, even the same engineer's" {
   with_server(() => {
     admin = signed_in("admin")
-    stored = store_long_series(with_key("north", fit_gauge(admin, "pier-1", "north")))
+    stored = store_long_series(fit_logger(admin, "pier-1", "north"))
     _ = enroll(admin, "eve")
     other_id = enroll(admin, "fay").text_at("id")
     downloaded = download_around(signed_in("eve"), () => {

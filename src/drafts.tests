@@ -5,8 +5,7 @@ import json
 import tasks
 import server/scenarios { Reply, TestClient, main_host, set_disk_fault, wait }
 import ./scenes {
-  fit_gauge, send_batch, send_mark, send_unmark, set_watch, signed_in, status_seen_by, with_key,
-  with_quota,
+  fit_logger, send_batch, send_mark, send_unmark, set_watch, signed_in, status_seen_by, with_quota,
 }
 
 with scenarios
@@ -16,11 +15,11 @@ with scenarios
 fn with_long_gauge(scene: fn(TestClient, TestClient)) {
   with_quota(100, () => {
     admin = signed_in("admin")
-    north = with_key("north", fit_gauge(admin, "pier-1", "north"))
+    north = fit_logger(admin, "pier-1", "north")
     widths = List.filled_by(20, i => "{i + 1}")
     _ = send_batch(north, "pier-1", List.filled_by(20, i => (i + 1, widths[i][..])))
     expect set_watch(admin, "pier-1", 1, "100").status() == 200
-    scene(admin.with_timeout(10m), with_key("south", fit_gauge(admin, "pier-2", "south")))
+    scene(admin.with_timeout(10m), fit_logger(admin, "pier-2", "south"))
   })
 }
 

@@ -1,7 +1,7 @@
 import tasks
 import server/scenarios { checkpoint, count_writes_containing, kill, start, wait }
 import ./scenes {
-  enroll, fit_gauge, key_last_used_at, last_stored_at, new_key, send_batch, signed_in, with_key,
+  enroll, fit_logger, key_last_used_at, last_stored_at, new_key, send_batch, signed_in, with_key,
   with_server,
 }
 
@@ -55,7 +55,7 @@ test "a logger's key doesn't open the routes that are for people" {
 test "a key that has stored a reading is listed as used, at once and after a kill" {
   with_server(() => {
     admin = signed_in("admin")
-    west = with_key("west", fit_gauge(admin, "pier-8", "west"))
+    west = fit_logger(admin, "pier-8", "west")
     expect key_last_used_at(admin, "west") is none
 
     expect send_batch(west, "pier-8", [(1, "0.3")]).status() == 200
@@ -73,7 +73,7 @@ test "a key that has stored a reading is listed as used, at once and after a kil
 test "a later upload that stores nothing shows as a use within two minutes" {
   with_server(() => {
     admin = signed_in("admin")
-    west = with_key("west", fit_gauge(admin, "pier-8", "west"))
+    west = fit_logger(admin, "pier-8", "west")
     _ = send_batch(west, "pier-8", [(1, "0.3")])
     wait(1h)
     resent_at = Clock.now()
@@ -86,7 +86,7 @@ test "a later upload that stores nothing shows as a use within two minutes" {
 test "an upload that races with a new key isn't listed as a use of that one" {
   with_server(() => {
     admin = signed_in("admin")
-    west = with_key("west", fit_gauge(admin, "pier-8", "west"))
+    west = fit_logger(admin, "pier-8", "west")
     _ = send_batch(west, "pier-8", [(1, "0.3")])
     _ = simulate(only: [], () => {
       tasks.all(() => send_batch(west, "pier-8", [(2, "0.3")]), () => new_key(admin, "west"))

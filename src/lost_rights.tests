@@ -2,7 +2,7 @@
 import tasks
 import server/scenarios { Reply, TestClient, power_loss, set_disk_fault, start, wait }
 import ./scenes {
-  batch_of, fit_gauge, new_key, send_batch, series_seen_by, signed_in, with_key, with_server,
+  batch_of, fit_logger, new_key, send_batch, series_seen_by, signed_in, with_key, with_server,
 }
 
 with scenarios
@@ -25,7 +25,7 @@ fn Withdrawal.make(self, admin: TestClient) -> Reply {
 test "an upload that's still arriving when its logger loses the gauge stores nothing" {
   with_server(() => {
     admin = signed_in("admin")
-    north = with_key("north", fit_gauge(admin, "pier-1", "north"))
+    north = fit_logger(admin, "pier-1", "north")
     withdrawal = each(Withdrawal.all)
 
     // The larger body is read after sign-in, so its key was still good when that was checked.
@@ -46,7 +46,7 @@ test "an upload that's still arriving when its logger loses the gauge stores not
 test "an upload that waits behind the change that takes its gauge away stores nothing" {
   with_server(() => {
     admin = signed_in("admin")
-    north = with_key("north", fit_gauge(admin, "pier-1", "north"))
+    north = fit_logger(admin, "pier-1", "north")
     withdrawal = each(Withdrawal.all)
     set_disk_fault(:slow(2s))
     (withdrawn, upload) = tasks.all(
@@ -65,7 +65,7 @@ test "an upload that waits behind the change that takes its gauge away stores no
 test "after a power cut the old logger is still refused, and its successor carries on" {
   with_server(() => {
     admin = signed_in("admin")
-    north = with_key("north", fit_gauge(admin, "pier-1", "north"))
+    north = fit_logger(admin, "pier-1", "north")
     south_key = new_key(admin, "south")
     expect send_batch(north, "pier-1", [(1, "0.41")]).status() == 200
     withdrawal = each(Withdrawal.all)
@@ -91,7 +91,7 @@ test "whatever fails as an upload races with the admin, what each was told stays
   set_time_limit(240s)
   with_server(() => {
     admin = signed_in("admin")
-    north = with_key("north", fit_gauge(admin, "pier-1", "north"))
+    north = fit_logger(admin, "pier-1", "north")
     withdrawal = each(Withdrawal.all)
     (withdrawn, upload) = simulate(() => {
       tasks.all(() => withdrawal.make(admin), () => send_batch(north, "pier-1", [(1, "0.41")]))

@@ -5,8 +5,8 @@ import server/request_search
 import server/scenarios { TestClient, anonymous }
 import server/two_worlds
 import ./scenes {
-  enroll, fit_gauge, new_key, register_gauge, send_batch, send_mark, send_sign_off, send_unmark,
-  set_watch, signed_in, start_with_admin, id_of, with_key, with_server,
+  enroll, fit_logger, id_of, new_key, register_gauge, send_batch, send_mark, send_sign_off,
+  send_unmark, set_watch, signed_in, start_with_admin, with_server,
 }
 
 with scenarios
@@ -28,7 +28,7 @@ fn set_up_logger(name: Str) -> Customer {
   change = json.object().put("password", password).put("new_password", password).finish()
   changed = signed_in("{name}-engineer").put("/password", change)
   engineer = scenarios.as_user("{name}-engineer").with_login(changed)
-  logger = with_key(name, fit_gauge(admin, "{name}-gauge", name))
+  logger = fit_logger(admin, "{name}-gauge", name)
   expect send_batch(logger, "{name}-gauge", [(1, "0.41"), (2, "0.42")]).status() == 200
   expect set_watch(engineer, "{name}-gauge", 1, "0.01").status() == 200
   expect send_sign_off(engineer, "{name}-gauge", 1, 1).status() == 200
@@ -92,7 +92,7 @@ fn try_staff_writes(outsider: TestClient) {
 test "a logger or a stranger can't tell whether another gauge is registered" {
   two_worlds.run(with_server, worlds => {
     admin = signed_in("admin")
-    south = with_key("south", fit_gauge(admin, "pier-2", "south"))
+    south = fit_logger(admin, "pier-2", "south")
     _ = new_key(admin, "north")
     outsiders = [south, anonymous()]
     _ = worlds.secretly(owner: admin, outsiders, () => register_gauge(admin, "pier-1", "north"))
@@ -106,8 +106,8 @@ test "a logger or a stranger can't tell whether another gauge is registered" {
 test "a logger or a stranger can't tell what another gauge has read" {
   two_worlds.run(with_server, worlds => {
     admin = signed_in("admin")
-    north = with_key("north", fit_gauge(admin, "pier-1", "north"))
-    south = with_key("south", fit_gauge(admin, "pier-2", "south"))
+    north = fit_logger(admin, "pier-1", "north")
+    south = fit_logger(admin, "pier-2", "south")
     outsiders = [south, anonymous()]
     _ = worlds.secretly(owner: admin, outsiders, () => send_batch(north, "pier-1", [(1, "0.41")]))
     _ = admin.get("/gauges/pier-1/readings.csv")

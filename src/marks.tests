@@ -2,8 +2,8 @@ import json
 import tasks
 import server/scenarios { TestClient, power_loss, start, wait }
 import ./scenes {
-  fit_gauge, is_conflict, send_batch, send_mark, send_sign_off, send_unmark, series_seen_by,
-  set_watch, signed_in, status_seen_by, with_gauge, with_key, with_server,
+  fit_logger, is_conflict, send_batch, send_mark, send_sign_off, send_unmark, series_seen_by,
+  set_watch, signed_in, status_seen_by, with_gauge, with_server,
 }
 
 with scenarios
@@ -60,7 +60,7 @@ test "a baseline can't be marked while its watch lasts, and a marked reading can
 test "a mark is its own gauge's, and outlasts a power cut and a new logger and bridge" {
   with_gauge((eve, _) => {
     admin = signed_in("admin")
-    _ = send_batch(with_key("south", fit_gauge(admin, "pier-10", "south")), "pier-10", [(1, "0.4")])
+    _ = send_batch(fit_logger(admin, "pier-10", "south"), "pier-10", [(1, "0.4")])
     other = status_seen_by(eve, "pier-10")
     marked = send_mark(admin, "pier-1", 1)
     expect admin.put("/gauges/pier-1", `{"bridge":"Old Ford","logger":"south"}`).status() == 204
@@ -165,7 +165,7 @@ test "an unmarked breach has to be signed off before the watch can be set again"
 test "a mark is refused for the first of 404, is_baseline, too_many_marks and in_alarm" {
   with_server(() => {
     admin = signed_in("admin")
-    east = with_key("east", fit_gauge(admin, "deck-2", "east"))
+    east = fit_logger(admin, "deck-2", "east")
     _ = send_batch(east, "deck-2", List.filled_by(101, i => (i + 1, "0.4")) + [(102, "0.9")])
     expect set_watch(admin, "deck-2", 1, "0.2").json_at("alarm") == "true"
     for seq in 2..=101 { expect send_mark(admin, "deck-2", seq).status() == 200 }
@@ -181,7 +181,7 @@ test "a mark is refused for the first of 404, is_baseline, too_many_marks and in
 test "marking and unmarking a breach leave the watch's silence as it was" {
   with_server(() => {
     admin = signed_in("admin")
-    east = with_key("east", fit_gauge(admin, "deck-3", "east"))
+    east = fit_logger(admin, "deck-3", "east")
     _ = send_batch(east, "deck-3", [(10, "0.4"), (11, "0.7")])
     _ = set_watch(admin, "deck-3", 10, "0.2", silent_after_s: 4)
     _ = send_sign_off(admin, "deck-3", 1, 1)

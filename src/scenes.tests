@@ -83,6 +83,11 @@ pub fn fit_gauge(admin: TestClient, gauge: Str, logger: Str) -> Text {
   new_key(admin, logger)
 }
 
+// The same, but returns a client that signs in with that key.
+pub fn fit_logger(admin: TestClient, gauge: Str, logger: Str) -> TestClient {
+  with_key(logger, fit_gauge(admin, gauge, logger))
+}
+
 // Each reading is a number and a width.
 pub fn batch_of(readings: [(Int, Str)]) -> Text {
   items = readings.map(((seq, width)) => {

@@ -1,21 +1,17 @@
 import server/scenarios { TestClient, power_loss, start, wait }
 import ./scenes {
-  batch_of, fit_gauge, names_in, new_key, register_gauge, send_batch, send_sign_off, set_watch,
+  batch_of, fit_logger, names_in, new_key, register_gauge, send_batch, send_sign_off, set_watch,
   signed_in, status_seen_by, with_key, with_quota, with_server,
 }
 
 with scenarios
 
-fn north_logger(admin: TestClient) -> TestClient {
-  with_key("north", fit_gauge(admin, "pier-1", "north"))
-}
-
 test "a status counts only its own gauge's readings, and the gaps between them" {
   with_server(() => {
     admin = signed_in("admin")
-    north = north_logger(admin)
+    north = fit_logger(admin, "pier-1", "north")
     for gauge in ["pier-", "pier-10"] {
-      _ = send_batch(with_key(gauge, fit_gauge(admin, gauge, gauge)), gauge, [(5, "9")])
+      _ = send_batch(fit_logger(admin, gauge, gauge), gauge, [(5, "9")])
     }
 
     empty = status_seen_by(admin, "pier-1")
@@ -43,7 +39,10 @@ test "the latest reading is written as its sheet has it" {
     )
 
     batch = batch_of([(1, width)]).replace("2027-03-01T08:00:00Z", taken_at)
-    expect north_logger(admin).post("/gauges/pier-1/readings", batch).int_at("stored.size") == 1
+    expect fit_logger(admin, "pier-1", "north")
+        .post("/gauges/pier-1/readings", batch)
+        .int_at("stored.size")
+      == 1
     sheet = admin.get("/gauges/pier-1/readings.csv").body
     expect sheet.contains(taken_at) and scenes.rows_of(sheet) == [(1, width)]
     expect status_seen_by(admin, "pier-1").body
@@ -54,7 +53,7 @@ test "the latest reading is written as its sheet has it" {
 test "only an upload that stores a reading moves last_stored_at, which outlasts a power cut" {
   with_quota(2, () => {
     admin = signed_in("admin")
-    north = north_logger(admin)
+    north = fit_logger(admin, "pier-1", "north")
     _ = send_batch(north, "pier-1", [(2, "0.41")])
     first = status_seen_by(admin, "pier-1")
     expect first.text_at("last_stored_at").starts_with("2027-03-01T09:00:")

@@ -2,21 +2,17 @@ import tasks
 import server/scenarios { TestClient, anonymous, count_writes_containing, power_loss, start }
 import ./state
 import ./scenes {
-  batch_of, enroll, fit_gauge, new_key, send_batch, series_seen_by, signed_in, with_key, with_quota,
-  with_server,
+  batch_of, enroll, fit_logger, new_key, send_batch, series_seen_by, signed_in, with_key,
+  with_quota, with_server,
 }
 
 with scenarios
 
 const stored_one = `{"stored":[1],"duplicates":[],"conflicts":[],"rejected":[]}`
 
-fn north_logger() -> TestClient {
-  with_key("north", fit_gauge(signed_in("admin"), "pier-1", "north"))
-}
-
 test "a batch that's resent after a newer one and a power cut is recognized" {
   with_server(() => {
-    north = north_logger()
+    north = fit_logger(signed_in("admin"), "pier-1", "north")
     expect send_batch(north, "pier-1", [(1, "0.41"), (2, "0.42")]).body
       == `{"stored":[1,2],"duplicates":[],"conflicts":[],"rejected":[]}`
     expect send_batch(north, "pier-1", [(4, "0.44")]).body
@@ -31,7 +27,7 @@ test "a batch that's resent after a newer one and a power cut is recognized" {
 
 test "a resent time is compared as an instant, however it's written" {
   with_server(() => {
-    north = north_logger()
+    north = fit_logger(signed_in("admin"), "pier-1", "north")
     expect send_batch(north, "pier-1", [(1, "0.41")]).body == stored_one
 
     // The resends are then compared with what was read back from the disk.
@@ -61,7 +57,7 @@ test "a resent time is compared as an instant, however it's written" {
 
 test "a time that can't be kept as it's written is stored as the instant that NOTES.md gives" {
   with_server(() => {
-    north = north_logger()
+    north = fit_logger(signed_in("admin"), "pier-1", "north")
     (sent, kept) = each(
       ("2027-03-01T08:00:00.9999999999Z", "2027-03-01T08:00:00.999999999Z"),
       ("2016-12-31T23:59:60Z", "2017-01-01T00:00:00Z"),
@@ -84,7 +80,7 @@ fn resend_taken_at(logger: TestClient, taken_at: Str) -> Text {
 
 test "a batch with no new numbers writes nothing, even under an idempotency key" {
   with_server(() => {
-    north = north_logger().with_header("idempotency-key", "k")
+    north = fit_logger(signed_in("admin"), "pier-1", "north").with_header("idempotency-key", "k")
     writes_at_first = count_writes_containing("pier-1")
     expect send_batch(north, "pier-1", [(1, "0.41")]).body == stored_one
     writes = count_writes_containing("pier-1")
@@ -103,8 +99,8 @@ test "a batch with no new numbers writes nothing, even under an idempotency key"
 test "only a gauge's own logger can add to it" {
   with_server(() => {
     admin = signed_in("admin")
-    north = with_key("north", fit_gauge(admin, "pier-1", "north"))
-    south = with_key("south", fit_gauge(admin, "pier-2", "south"))
+    north = fit_logger(admin, "pier-1", "north")
+    south = fit_logger(admin, "pier-2", "south")
     _ = enroll(admin, "eve")
     for gauge in ["pier-1", "unregistered"] {
       refused = send_batch(south, gauge, [(1, "9")])
@@ -127,7 +123,7 @@ test "only a gauge's own logger can add to it" {
 test "the right to upload follows the gauge's logger, and that logger's current key" {
   with_server(() => {
     admin = signed_in("admin")
-    old_key = with_key("north", fit_gauge(admin, "pier-1", "north"))
+    old_key = fit_logger(admin, "pier-1", "north")
     north = with_key("north", new_key(admin, "north"))
     expect send_batch(old_key, "pier-1", [(1, "9")]).status() == 401
     expect send_batch(north, "pier-1", [(1, "0.41")]).body == stored_one
@@ -145,7 +141,7 @@ test "the right to upload follows the gauge's logger, and that logger's current 
 
 test "a body that isn't JSON, repeats a name or isn't just a list of readings is refused whole" {
   with_server(() => {
-    north = north_logger()
+    north = fit_logger(signed_in("admin"), "pier-1", "north")
     good = batch_of([(1, "0.41")])
     for body in [
       batch_of([(1, "0.41"), (2, "ovf")]),
@@ -195,7 +191,7 @@ expect Quota {}.readings_per_gauge == 10_000_000
 test "a batch that would overfill a gauge leaves nothing behind, in memory or on the disk" {
   with_quota(3, () => {
     admin = signed_in("admin")
-    north = with_key("north", fit_gauge(admin, "pier-1", "north"))
+    north = fit_logger(admin, "pier-1", "north")
     expect send_batch(north, "pier-1", [(1, "0.41"), (2, "0.42")]).status() == 200
 
     // Either new reading would fit by itself.
@@ -219,7 +215,7 @@ test "a batch that would overfill a gauge leaves nothing behind, in memory or on
 test "when batches race for a gauge's last room, those that are refused leave nothing behind" {
   with_quota(3, () => {
     admin = signed_in("admin")
-    north = with_key("north", fit_gauge(admin, "pier-1", "north"))
+    north = fit_logger(admin, "pier-1", "north")
     statuses = simulate(only: [], () => {
       tasks.map_index(3, i => send_batch(north, "pier-1", [(i, "1"), (i + 10, "1")]).status())
     })

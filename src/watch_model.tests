@@ -3,8 +3,8 @@
 import json
 import server/scenarios { Reply, TestClient, start, wait }
 import ./scenes {
-  Stop, fit_gauge, names_in, send_batch, send_mark, send_sign_off, send_unmark, series_seen_by,
-  set_watch, signed_in, status_seen_by, with_key, with_quota,
+  Stop, fit_logger, names_in, send_batch, send_mark, send_sign_off, send_unmark, series_seen_by,
+  set_watch, signed_in, status_seen_by, with_quota,
 }
 
 with scenarios
@@ -175,8 +175,8 @@ fn upload(logger: TestClient, gauge: Str, batch: Batch) {
 fn check_history(steps: [Step]) {
   with_quota(quota, () => {
     admin = signed_in("admin")
-    north = with_key("north", fit_gauge(admin, "pier-1", "north"))
-    south = with_key("south", fit_gauge(admin, "pier-10", "south"))
+    north = fit_logger(admin, "pier-1", "north")
+    south = fit_logger(admin, "pier-10", "south")
     var model = Model {}
     for i, step in steps {
       note = "Step {i}"

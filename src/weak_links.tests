@@ -7,7 +7,7 @@ import server/scenarios {
 }
 import ./series { Merged }
 import ./scenes {
-  Stop, batch_of, fit_gauge, send_batch, series_seen_by, signed_in, with_key, with_server,
+  Stop, batch_of, fit_gauge, fit_logger, send_batch, series_seen_by, signed_in, with_server,
 }
 
 with scenarios
@@ -103,7 +103,7 @@ test "an upload whose link drops or goes silent before its last byte stores noth
 
 test "a batch that trickles in over minutes is stored" {
   with_server(() => {
-    north = with_key("north", fit_gauge(signed_in("admin"), "pier-1", "north"))
+    north = fit_logger(signed_in("admin"), "pier-1", "north")
     slow = north.with_slow_body(3m).with_timeout(4m)
 
     // The larger body is read after sign-in, which mustn't count toward the request's time limit.
@@ -115,7 +115,7 @@ test "a batch that trickles in over minutes is stored" {
 test "a batch that's still arriving when the server stops can be resent" {
   with_server(() => {
     admin = signed_in("admin")
-    north = with_key("north", fit_gauge(admin, "pier-1", "north"))
+    north = fit_logger(admin, "pier-1", "north")
     stop = each(Stop.all)
     (reply, _) = tasks.all(
       () => send_batch(north.with_slow_body(40s), "pier-1", two_readings),
@@ -243,7 +243,7 @@ test "acknowledged readings survive a stop that races with their uploads" {
 
 test "a batch that a full disk refuses isn't acknowledged, and can be resent" {
   with_server(() => {
-    north = with_key("north", fit_gauge(signed_in("admin"), "pier-1", "north"))
+    north = fit_logger(signed_in("admin"), "pier-1", "north")
     set_disk_fault(:full)
     expect send_batch(north, "pier-1", two_readings).status() == 507
     set_disk_fault(:ok)
