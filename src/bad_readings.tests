@@ -3,23 +3,15 @@ import json
 import server/scenarios { Reply, TestClient }
 import ./series { Millimeters }
 import ./scenes {
-  fit_logger, register_gauge, series_seen_by, set_watch, signed_in, with_gauge, with_quota,
-  with_server,
+  body_of, fit_logger, reading, register_gauge, send_entries, series_seen_by, set_watch, signed_in,
+  with_gauge, with_quota, with_server,
 }
 
 with scenarios
 
-fn reading(seq: Int, width: Str, taken_at: Str = "2027-01-07T08:00:00Z") -> Text {
-  "\{\"seq\":{seq},\"taken_at\":\"{taken_at}\",\"width_mm\":{width}}"
-}
-
-fn send_entries(logger: TestClient, entries: [Text], gauge: Str = "pier-1") -> Reply {
-  logger.post("/gauges/{gauge}/readings", "\{\"readings\":[{entries.join(",")}]}")
-}
-
-// Returns the body of the 200 that the batch has to get.
+// Sends pier-1 a batch, and returns the body of the 200 that it has to get.
 fn acknowledgment_of(logger: TestClient, entries: [Text]) -> Text {
-  reply = send_entries(logger, entries)
+  reply = send_entries(logger, "pier-1", entries)
   expect reply.status() == 200
   reply.body
 }
@@ -76,9 +68,10 @@ test "a bad reading is rejected alone, and a long width is rounded" {
 
     // The other refusals take the whole batch.
     good = reading(11, "0.4")
-    expect send_entries(north, [good, reading(12, "ovf")]).status() == 400
-    expect send_entries(north, List.filled(1, good) + List.filled(5000, "null")).status() == 400
-    unregistered = send_entries(north, [good, reading(12, "null")], "pier-9")
+    expect send_entries(north, "pier-1", [good, reading(12, "ovf")]).status() == 400
+    expect send_entries(north, "pier-1", List.filled(1, good) + List.filled(5000, "null")).status()
+      == 400
+    unregistered = send_entries(north, "pier-9", [good, reading(12, "null")])
     expect unregistered.status() == 403 and unregistered.text_at("error") == "not_your_gauge"
     expect series_seen_by(admin, "pier-1") == sheet
   })
@@ -90,7 +83,7 @@ test "a bare NaN or infinity is read as null, and nothing else that isn't JSON i
     rejected = `"conflicts":[],"rejected":[{"index":1,"field":"width_mm"}]}`
     for i, word in ["NaN", "nan", "-nan", "NAN", "inf", "+Inf", "-inf", "Infinity", "-Infinity"] {
       reply =
-        send_entries(north, [reading(1, "0.4"), reading(2, word), reading(3, "0.41")], "pier-7")
+        send_entries(north, "pier-7", [reading(1, "0.4"), reading(2, word), reading(3, "0.41")])
       lists = if i == 0 {
         `"stored":[1,3],"duplicates":[]`
       } else {
@@ -100,7 +93,7 @@ test "a bare NaN or infinity is read as null, and nothing else that isn't JSON i
       expect reply.status() == 200 and reply.body == "\{{lists},{rejected}"
     }
 
-    expect send_entries(north, [reading(2, "0.4")], "pier-7").json_at("stored") == "[2]"
+    expect send_entries(north, "pier-7", [reading(2, "0.4")]).json_at("stored") == "[2]"
 
     elsewhere: List<Text> = [
       "NaN",
@@ -110,16 +103,16 @@ test "a bare NaN or infinity is read as null, and nothing else that isn't JSON i
       reading(6, "0.4"),
     ]
 
-    expect send_entries(north, elsewhere, "pier-7").body
+    expect send_entries(north, "pier-7", elsewhere).body
       == `{"stored":[6],"duplicates":[],"conflicts":[],"rejected":[{"index":0,"field":null},`
         + `{"index":1,"field":"seq"},{"index":2,"field":"nan"},{"index":3,"field":"width_mm"}]}`
 
     for word in ["nano", "--inf", "1nan", "ovf", ".5"] {
-      expect send_entries(north, [reading(7, "0.4"), reading(8, word)], "pier-7").status() == 400
+      expect send_entries(north, "pier-7", [reading(7, "0.4"), reading(8, word)]).status() == 400
     }
 
     path = "/gauges/pier-7/readings"
-    marked = "\{\"readings\":[{reading(7, "0.4")},{reading(8, "0.4", "2027-01-07T08:00:00?Z")}]}"
+    marked = body_of([reading(7, "0.4"), reading(8, "0.4", "2027-01-07T08:00:00?Z")])
     not_utf8 = marked.bytes.map(byte => if byte == '?' { u8(0xFF) } else { byte })
     expect north.call_with_bytes("POST", path, not_utf8).status() == 400
     expect north.post(path, `{"readings":NaN}`).status() == 400
@@ -130,10 +123,10 @@ test "a bare NaN or infinity is read as null, and nothing else that isn't JSON i
 
 test "a syntax error's position counts each bare NaN or infinity before it as null" {
   with_gauge((_, north) => {
-    after_null = send_entries(north, ["null", "ovf"])
+    after_null = send_entries(north, "pier-1", ["null", "ovf"])
     expect after_null.status() == 400 and after_null.contains("syntax error at byte 18")
     for word in ["nan", "-Infinity"] {
-      refused = send_entries(north, [word, "ovf"])
+      refused = send_entries(north, "pier-1", [word, "ovf"])
       expect refused.status() == 400 and refused.body == after_null.body
     }
   })
@@ -145,11 +138,11 @@ test "a repeated name refuses its batch, unless it's nested too deep to be compa
     east = fit_logger(admin, "deck-4", "east")
     repeated = `{"a":1,"a":1}`
     deep = "[".repeat(200) + repeated + "]".repeat(200)
-    accepted = send_entries(east, [reading(1, "0.4"), reading(2, deep)], "deck-4")
+    accepted = send_entries(east, "deck-4", [reading(1, "0.4"), reading(2, deep)])
     expect accepted.json_at("stored") == "[1]"
     expect accepted.json_at("rejected") == `[{"index":1,"field":"width_mm"}]`
 
-    refused = send_entries(east, [reading(3, "0.4"), reading(4, "[{repeated}]")], "deck-4")
+    refused = send_entries(east, "deck-4", [reading(3, "0.4"), reading(4, "[{repeated}]")])
     expect refused.status() == 400 and series_seen_by(admin, "deck-4") == [(1, "0.4")]
   })
 }
@@ -271,7 +264,7 @@ fn expect_bad_readings_change_nothing(quota: Int, batches: [List<Drawn>]) {
         }
       }
 
-      (mixed, clean) = (send_entries(north, entries), send_entries(south, good, "pier-2"))
+      (mixed, clean) = (send_entries(north, "pier-1", entries), send_entries(south, "pier-2", good))
       expect mixed.status() == clean.status()
       if clean.status() == 200 {
         expect clean.json_at("rejected") == "[]"
@@ -330,7 +323,7 @@ test "widths at the edges are kept or rejected, however long they are" {
   with_server(() => {
     admin = signed_in("admin")
     north = fit_logger(admin, "pier-1", "north")
-    reply = send_entries(north, List.filled_by(cases.size, i => reading(i, cases[i].0)))
+    reply = send_entries(north, "pier-1", List.filled_by(cases.size, i => reading(i, cases[i].0)))
     expect reply.int_at("rejected.size") == cases.count(it => it.1 is none)
     rows = series_seen_by(admin, "pier-1")
     for seq, (_, kept) in cases { expect rows.first_where(row => row.0 == seq)?.1 == kept }
@@ -372,10 +365,10 @@ test "any width is kept as the nearest with six places, and a half goes away fro
     admin = signed_in("admin")
     north = fit_logger(admin, "pier-1", "north")
     sent = List.filled_by(widths.size, i => reading(i, widths[i].text()))
-    expect send_entries(north, sent).status() == 200
+    expect send_entries(north, "pier-1", sent).status() == 200
     expect series_seen_by(admin, "pier-1").map(row => row.1) == widths.map(width => width.rounded())
 
     resent = List.filled_by(widths.size, i => reading(i, widths[i].rounded()))
-    expect send_entries(north, resent).int_at("duplicates.size") == widths.size
+    expect send_entries(north, "pier-1", resent).int_at("duplicates.size") == widths.size
   })
 }

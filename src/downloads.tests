@@ -34,8 +34,8 @@ test "an engineer's sheet has one gauge's readings, in order and exactly as they
     // Which cells get quotes is up to the CSV library, so this compares the cells.
     expect csv.rows(sheet.body, ',').map(cells => cells.join(",")) == [
       "seq,taken_at,width_mm",
-      "0,2027-03-01T08:00:00Z,0",
-      "9,2027-03-01T08:00:00Z,0.41",
+      "0,2027-01-07T08:00:00Z,0",
+      "9,2027-01-07T08:00:00Z,0.41",
       "10,1970-01-01T00:00:00Z,-0.000001",
       "9007199254740991,2027-03-01T08:00:00.123456789Z,10",
     ]

@@ -1,4 +1,5 @@
 // The words that loggers print for a float that isn't a number, wherever they fall in a batch.
+import ./scenes { body_of }
 
 table Sign | text: Str {
   unsigned | ""
@@ -49,8 +50,6 @@ fn Piece.text(self) -> Text {
     :space => " "
   }
 }
-
-fn body_of(entries: [Text]) -> Text { "\{\"readings\":[{entries.join(",")}]}" }
 
 test "a bare word is read as null wherever a value may stand, and a quoted one is left alone" (
   drawn: List<(List<Piece>, Place, Gap, Word, Gap)>,

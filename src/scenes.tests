@@ -88,17 +88,32 @@ pub fn fit_logger(admin: TestClient, gauge: Str, logger: Str) -> TestClient {
   with_key(logger, fit_gauge(admin, gauge, logger))
 }
 
-// Each reading is a number and a width.
-pub fn batch_of(readings: [(Int, Str)]) -> Text {
-  items = readings.map(((seq, width)) => {
-    "\{\"seq\":{seq},\"taken_at\":\"2027-03-01T08:00:00Z\",\"width_mm\":{width}}"
-  })
+// When a reading was taken, unless a test says otherwise.
+pub const usual_time = "2027-01-07T08:00:00Z"
 
-  "\{\"readings\":[{items.join(",")}]}"
+// `width` goes in as it is, so it needn't be a number, or even JSON.
+pub fn reading(seq: Int, width: Str, taken_at: Str = usual_time) -> Text {
+  "\{\"seq\":{seq},\"taken_at\":\"{taken_at}\",\"width_mm\":{width}}"
 }
 
-pub fn send_batch(logger: TestClient, gauge: Str, readings: [(Int, Str)]) -> Reply {
-  logger.post("/gauges/{gauge}/readings", batch_of(readings))
+pub fn body_of(entries: [Text]) -> Text { "\{\"readings\":[{entries.join(",")}]}" }
+
+// Each reading is a number and a width.
+pub fn batch_of(readings: [(Int, Str)], taken_at: Str = usual_time) -> Text {
+  body_of(readings.map(((seq, width)) => reading(seq, width, taken_at)))
+}
+
+pub fn send_batch(
+  logger: TestClient,
+  gauge: Str,
+  readings: [(Int, Str)],
+  taken_at: Str = usual_time,
+) -> Reply {
+  logger.post("/gauges/{gauge}/readings", batch_of(readings, taken_at))
+}
+
+pub fn send_entries(logger: TestClient, gauge: Str, entries: [Text]) -> Reply {
+  logger.post("/gauges/{gauge}/readings", body_of(entries))
 }
 
 // Downloads a gauge's sheet, and returns each row's number and width.

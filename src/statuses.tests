@@ -1,7 +1,7 @@
 import server/scenarios { TestClient, power_loss, start, wait }
 import ./scenes {
-  batch_of, fit_logger, names_in, new_key, register_gauge, send_batch, send_sign_off, set_watch,
-  signed_in, status_seen_by, with_key, with_quota, with_server,
+  fit_logger, names_in, new_key, register_gauge, send_batch, send_sign_off, set_watch, signed_in,
+  status_seen_by, with_key, with_quota, with_server,
 }
 
 with scenarios
@@ -24,7 +24,7 @@ test "a status counts only its own gauge's readings, and the gaps between them" 
     status = status_seen_by(admin, "pier-1")
     expect status.int_at("readings") == 2 and status.int_at("missing") == series.last_seq - 1
     expect status.json_at("latest")
-      == `{"seq":9007199254740991,"taken_at":"2027-03-01T08:00:00Z","width_mm":-100}`
+      == `{"seq":9007199254740991,"taken_at":"2027-01-07T08:00:00Z","width_mm":-100}`
     expect admin.get("/gauges/pier-2/status").status() == 404
   })
 }
@@ -38,11 +38,8 @@ test "the latest reading is written as its sheet has it" {
       ("2027-03-01T08:00:00Z", "0"),
     )
 
-    batch = batch_of([(1, width)]).replace("2027-03-01T08:00:00Z", taken_at)
-    expect fit_logger(admin, "pier-1", "north")
-        .post("/gauges/pier-1/readings", batch)
-        .int_at("stored.size")
-      == 1
+    north = fit_logger(admin, "pier-1", "north")
+    expect send_batch(north, "pier-1", [(1, width)], taken_at).int_at("stored.size") == 1
     sheet = admin.get("/gauges/pier-1/readings.csv").body
     expect sheet.contains(taken_at) and scenes.rows_of(sheet) == [(1, width)]
     expect status_seen_by(admin, "pier-1").body

@@ -28,7 +28,7 @@ test "a batch that's resent after a newer one and a power cut is recognized" {
 test "a resent time is compared as an instant, however it's written" {
   with_server(() => {
     north = fit_logger(signed_in("admin"), "pier-1", "north")
-    expect send_batch(north, "pier-1", [(1, "0.41")]).body == stored_one
+    expect send_taken_at(north, "2027-03-01T08:00:00Z") == stored_one
 
     // The resends are then compared with what was read back from the disk.
     power_loss()
@@ -40,7 +40,7 @@ test "a resent time is compared as an instant, however it's written" {
       "2027-03-01T08:00:00-00:00",
       "2027-03-01T08:00:00.000000000Z",
     ] {
-      expect resend_taken_at(north, same_instant)
+      expect send_taken_at(north, same_instant)
         == `{"stored":[],"duplicates":[1],"conflicts":[],"rejected":[]}`
     }
 
@@ -49,7 +49,7 @@ test "a resent time is compared as an instant, however it's written" {
       "2027-03-01T08:00:00.000000001Z",
       "9999-12-31T23:59:59Z",
     ] {
-      expect resend_taken_at(north, other_instant)
+      expect send_taken_at(north, other_instant)
         == `{"stored":[],"duplicates":[],"conflicts":[1],"rejected":[]}`
     }
   })
@@ -63,19 +63,18 @@ test "a time that can't be kept as it's written is stored as the instant that NO
       ("2016-12-31T23:59:60Z", "2017-01-01T00:00:00Z"),
     )
 
-    expect resend_taken_at(north, sent) == stored_one
+    expect send_taken_at(north, sent) == stored_one
     expect signed_in("admin").get("/gauges/pier-1/readings.csv").body.contains("1,{kept},0.41")
     for same in [sent, kept] {
-      expect resend_taken_at(north, same)
+      expect send_taken_at(north, same)
         == `{"stored":[],"duplicates":[1],"conflicts":[],"rejected":[]}`
     }
   })
 }
 
-fn resend_taken_at(logger: TestClient, taken_at: Str) -> Text {
-  batch = batch_of([(1, "0.41")]).replace("2027-03-01T08:00:00Z", taken_at)
-  expect batch.contains(taken_at)
-  logger.post("/gauges/pier-1/readings", batch).body
+// Sends pier-1's reading 1 with that time, and returns the acknowledgment.
+fn send_taken_at(logger: TestClient, taken_at: Str) -> Text {
+  send_batch(logger, "pier-1", [(1, "0.41")], taken_at).body
 }
 
 test "a batch with no new numbers writes nothing, even under an idempotency key" {

@@ -2,8 +2,8 @@
 // the last.
 import server/scenarios { Reply, TestClient, kill, start, wait }
 import ./scenes {
-  batch_of, enroll, is_conflict, names_in, new_key, register_gauge, send_mark, send_sign_off,
-  send_unmark, set_watch, signed_in, status_seen_by, with_key, with_server,
+  enroll, is_conflict, names_in, new_key, register_gauge, send_batch, send_mark, send_sign_off,
+  send_unmark, set_watch, signed_in, status_seen_by, usual_time, with_key, with_server,
 }
 
 with scenarios
@@ -19,14 +19,8 @@ fn Site.set_up() -> Site {
   Site { admin, eve: signed_in("eve"), north: with_key("north", new_key(admin, "north")) }
 }
 
-fn Site.upload(
-  self,
-  readings: [(Int, Str)],
-  gauge: Str = "pier-1",
-  taken_at: Str = "2027-01-07T08:00:00Z",
-) {
-  batch = batch_of(readings).replace("2027-03-01T08:00:00Z", taken_at)
-  expect @north.post("/gauges/{gauge}/readings", batch).status() == 200
+fn Site.upload(self, readings: [(Int, Str)], gauge: Str = "pier-1", taken_at: Str = usual_time) {
+  expect send_batch(@north, gauge, readings, taken_at).status() == 200
 }
 
 fn Site.status(self, gauge: Str = "pier-1") -> Reply { status_seen_by(@eve, gauge) }
@@ -201,8 +195,7 @@ fn Site.keeps_sheet_and_acknowledgment(self, sheet: Str) {
   expect @eve.get("/statuses").contains(marked.body)
   expect @eve.get("/gauges/pier-3/readings.csv").body == sheet and scenes.rows_of(sheet).size == 5
 
-  resent = batch_of([(3, "7.5"), (3, "0.43")]).replace("2027-03-01", "2027-01-07")
-  expect @north.post("/gauges/pier-3/readings", resent).body
+  expect send_batch(@north, "pier-3", [(3, "7.5"), (3, "0.43")]).body
     == `{"stored":[],"duplicates":[3],"conflicts":[3],"rejected":[]}`
 }
 

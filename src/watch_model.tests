@@ -4,7 +4,7 @@ import json
 import server/scenarios { Reply, TestClient, start, wait }
 import ./scenes {
   Stop, fit_logger, names_in, send_batch, send_mark, send_sign_off, send_unmark, series_seen_by,
-  set_watch, signed_in, status_seen_by, with_quota,
+  set_watch, signed_in, status_seen_by, usual_time, with_quota,
 }
 
 with scenarios
@@ -125,11 +125,7 @@ fn outcome_of(reply: Reply) -> Text {
 
 fn json_of(row: (Int, Int)?) -> Text {
   (seq, width_mm) = row else return "null"
-  json.object()
-    .put("seq", seq)
-    .put("taken_at", "2027-03-01T08:00:00Z")
-    .put("width_mm", width_mm)
-    .finish()
+  json.object().put("seq", seq).put("taken_at", usual_time).put("width_mm", width_mm).finish()
 }
 
 fn Model.expect_status(self, person: TestClient) {
