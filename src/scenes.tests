@@ -27,7 +27,7 @@ fn serve_with_quota(readings_per_gauge: Int) -> u8 {
 pub fn with_gauge(scene: fn(TestClient, TestClient)) {
   with_quota(100, () => {
     admin = signed_in("admin")
-    north = with_key("north", fit_gauge(admin, "pier-1", "north"))
+    north = fit_logger(admin, "pier-1", "north")
     expect enroll(admin, "eve").status() == 201
     expect send_batch(north, "pier-1", [(1, "0.4")]).status() == 200
     scene(signed_in("eve"), north)

@@ -100,12 +100,12 @@ test "a new watch's silence is timed from the last stored reading, even one from
   })
 }
 
-fn expect_stored(logger: TestClient, readings: [(Int, Str)], stored: Str) {
-  expect send_batch(logger, "pier-6", readings).json_at("stored") == stored
+fn expect_stored(logger: TestClient, gauge: Str, readings: [(Int, Str)], stored: Str) {
+  expect send_batch(logger, gauge, readings).json_at("stored") == stored
 }
 
-fn is_silent(person: TestClient) -> Bool {
-  status_seen_by(person, "pier-6").json_at("silent") == "true"
+fn is_silent(person: TestClient, gauge: Str) -> Bool {
+  status_seen_by(person, gauge).json_at("silent") == "true"
 }
 
 test "a gauge turns silent while a replacement logger counts up from below its baseline" {
@@ -115,7 +115,7 @@ test "a gauge turns silent while a replacement logger counts up from below its b
     expect set_watch(eve, "pier-6", 1000, "0.2", silent_after_s: 4).json_at("silent") == "false"
     for seq in 0..=5 {
       wait(1s)
-      expect_stored(north, [(seq, "{seq + 1}")], "[{seq}]")
+      expect_stored(north, "pier-6", [(seq, "{seq + 1}")], "[{seq}]")
     }
 
     status = status_seen_by(eve, "pier-6")
@@ -130,16 +130,16 @@ test "a gauge turns silent while a replacement logger counts up from below its b
 
     // Any new number above the baseline ends the silence, even a late one, but a resent one
     // doesn't.
-    expect_stored(north, [(6, "7"), (1020, "0.41")], "[6,1020]")
-    expect not is_silent(eve)
+    expect_stored(north, "pier-6", [(6, "7"), (1020, "0.41")], "[6,1020]")
+    expect not is_silent(eve, "pier-6")
     wait(5s)
-    expect_stored(north, [(1020, "0.41"), (7, "8")], "[7]")
-    expect is_silent(eve)
-    expect_stored(north, [(1015, "0.41")], "[1015]")
-    expect not is_silent(eve)
+    expect_stored(north, "pier-6", [(1020, "0.41"), (7, "8")], "[7]")
+    expect is_silent(eve, "pier-6")
+    expect_stored(north, "pier-6", [(1015, "0.41")], "[1015]")
+    expect not is_silent(eve, "pier-6")
     wait(5s)
-    expect_stored(north, [(8, "9")], "[8]")
-    expect is_silent(eve)
+    expect_stored(north, "pier-6", [(8, "9")], "[8]")
+    expect is_silent(eve, "pier-6")
 
     again = set_watch(eve, "pier-6", 1000, "0.2", silent_after_s: 4)
     expect again.int_at("watch.number") == 2 and again.json_at("silent") == "false"
