@@ -4,16 +4,14 @@ and 1 GB of disk.
 
 Usage: slow/full_gauge.py PROGRAM PORT"""
 import json
-import os
 import sys
-import tempfile
 import time
 from concurrent.futures import ThreadPoolExecutor
 from pathlib import Path
 
 sys.path.insert(0, str(Path(__file__).resolve().parent.parent / "test"))
-from real_sockets import (
-    LARGEST_BATCH, call, fit_gauge, log_in, mark, set_watch, start, upload, width_of
+from harness import (
+    LARGEST_BATCH, call, fit_gauge, mark, serving_long_gauge, set_watch, status_of, upload, width_of
 )
 
 QUOTA = 10_000_000
@@ -35,7 +33,8 @@ def check_watches(token):
         watches = [engineers.submit(set_watch, "full", token, n, QUOTA) for n in range(10)]
         upload_until_done(watches, "other", token)
     assert sorted(watch.result()["watch"]["number"] for watch in watches) == list(range(1, 11))
-    assert set_watch("full", token, 0, 1)["watch"]["breaches"] == QUOTA - 1
+    strict = set_watch("full", token, 0, 1)["watch"]
+    assert (strict["number"], strict["breaches"]) == (len(watches) + 1, QUOTA - 1)
 
     began = time.monotonic()
     [status] = json.loads(call("/statuses?attention=true", token=token))["statuses"]
@@ -46,7 +45,11 @@ def check_watches(token):
 
 def check_marks(token):
     """Each of the last ten marks is on the peak, and so has the whole series read again."""
-    call("/gauges/full/sign-off", {"watch": 11, "breaches": QUOTA - 1, "note": "Seen"}, token)
+    # They're all breaches, which can't be marked until they're signed off.
+    number = status_of("full", token)["watch"]["number"]
+    seen = {"watch": number, "breaches": QUOTA - 1, "note": "Seen"}
+    call("/gauges/full/sign-off", seen, token)
+
     marks = list(range(QUOTA - 100, QUOTA))
     with ThreadPoolExecutor(1) as engineer:
         replies = [engineer.submit(mark, "full", token, n) for n in marks[:90] + marks[:89:-1]]
@@ -54,7 +57,7 @@ def check_marks(token):
     assert not any(reply.result()["alarm"] for reply in replies)
 
     began = time.monotonic()
-    status = json.loads(call("/gauges/full/status", token=token))
+    status = status_of("full", token)
     unmarked = mark("full", token, QUOTA - 1, "DELETE")
     assert time.monotonic() - began < 0.5
     assert (status["readings"], status["missing"], status["spurious"]) == (QUOTA, 0, marks)
@@ -64,27 +67,16 @@ def check_marks(token):
 
 
 program, port = sys.argv[1:]
-with tempfile.TemporaryDirectory() as folder:
-    os.environ.update(PROGRAM=program, PORT=port, URL=f"http://127.0.0.1:{port}", DATA=folder)
-    server = start()
-    try:
-        token = log_in()
-        key = fit_gauge("full", token)
-        for first in range(0, QUOTA, LARGEST_BATCH):
-            assert upload("full", key, range(first, first + LARGEST_BATCH))[0] == 200
+with serving_long_gauge(program, port, "full", QUOTA) as (token, key):
+    # The second try would succeed if the first had left its reading behind.
+    for _ in range(2):
+        assert upload("full", key, [0, QUOTA])[1]["error"] == "gauge_full"
+    scattered = list(range(0, QUOTA, QUOTA // LARGEST_BATCH))
+    assert upload("full", key, scattered)[1]["duplicates"] == scattered
 
-        # The second try would succeed if the first had left its reading behind.
-        for _ in range(2):
-            assert upload("full", key, [0, QUOTA])[1]["error"] == "gauge_full"
-        scattered = list(range(0, QUOTA, QUOTA // LARGEST_BATCH))
-        assert upload("full", key, scattered)[1]["duplicates"] == scattered
-
-        rows = call("/gauges/full/readings.csv", token=token).splitlines()[1:]
-        assert len(rows) == QUOTA
-        assert all(row == f"{n},2027-03-01T08:00:00Z,{width_of(n)}" for n, row in enumerate(rows))
-        check_watches(token)
-        check_marks(token)
-    finally:
-        server.kill()
-        server.wait()
+    rows = call("/gauges/full/readings.csv", token=token).splitlines()[1:]
+    assert len(rows) == QUOTA
+    assert all(row == f"{n},2027-03-01T08:00:00Z,{width_of(n)}" for n, row in enumerate(rows))
+    check_watches(token)
+    check_marks(token)
 print("ok")

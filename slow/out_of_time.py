@@ -3,17 +3,14 @@
 minutes and 1 GB of disk.
 
 Usage: slow/out_of_time.py PROGRAM PORT"""
-import json
-import os
 import sys
-import tempfile
 import time
 import urllib.error
 from concurrent.futures import ThreadPoolExecutor
 from pathlib import Path
 
 sys.path.insert(0, str(Path(__file__).resolve().parent.parent / "test"))
-from real_sockets import LARGEST_BATCH, call, fit_gauge, log_in, set_watch, start, upload
+from harness import call, serving_long_gauge, set_watch, status_of
 
 SIZE = 9_900_000
 REQUESTS = 400
@@ -38,24 +35,14 @@ def status_of_request(index, token):
 
 
 program, port = sys.argv[1:]
-with tempfile.TemporaryDirectory() as folder:
-    os.environ.update(PROGRAM=program, PORT=port, URL=f"http://127.0.0.1:{port}", DATA=folder)
-    server = start()
-    try:
-        token = log_in()
-        key = fit_gauge("long", token)
-        for first in range(0, SIZE, LARGEST_BATCH):
-            assert upload("long", key, range(first, first + LARGEST_BATCH))[0] == 200
-        set_watch("long", token, 0, SIZE)
+with serving_long_gauge(program, port, "long", SIZE) as (token, _):
+    set_watch("long", token, 0, SIZE)
 
-        with ThreadPoolExecutor(REQUESTS) as engineers:
-            codes = list(engineers.map(status_of_request, range(REQUESTS), [token] * REQUESTS))
-        assert set(codes) == {200, 503}, codes
-        done = [marked_by(index) for index, code in enumerate(codes) if code == 200]
-        status = json.loads(call("/gauges/long/status", token=token))
-        assert status["watch"]["number"] == 1 + done.count(None)
-        assert status["spurious"] == sorted(seq for seq in done if seq is not None)
-    finally:
-        server.kill()
-        server.wait()
+    with ThreadPoolExecutor(REQUESTS) as engineers:
+        codes = list(engineers.map(status_of_request, range(REQUESTS), [token] * REQUESTS))
+    assert set(codes) == {200, 503}, codes
+    done = [marked_by(index) for index, code in enumerate(codes) if code == 200]
+    status = status_of("long", token)
+    assert status["watch"]["number"] == 1 + done.count(None)
+    assert status["spurious"] == sorted(seq for seq in done if seq is not None)
 print("ok")
