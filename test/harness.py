@@ -23,8 +23,8 @@ class Server:
     def __exit__(self, *_):
         self.stop(signal.SIGKILL)
 
-    def start(self):
-        settings = {"ADMIN_NAME": LOGIN["name"], "ADMIN_PASSWORD": LOGIN["password"]}
+    def start(self, **settings):
+        settings |= {"ADMIN_NAME": LOGIN["name"], "ADMIN_PASSWORD": LOGIN["password"]}
         self.process = subprocess.Popen(
             [os.environ["PROGRAM"]], env=os.environ | settings, stdout=subprocess.PIPE
         )

@@ -5,6 +5,7 @@ import csv
 import http.client
 import io
 import os
+import shutil
 import signal
 import socket
 from concurrent.futures import ThreadPoolExecutor
@@ -168,6 +169,23 @@ def check_marks_during_uploads(server, token):
     assert mark("marked", token, 599_994, "DELETE")["watch"]["peak"]["seq"] == 599_994
 
 
+def check_backup(server, token):
+    """Backs up and restores as README.md says. The original is removed, so this has to go last."""
+    key = fill_gauge("copied", token, range(1, 103))
+    set_watch("copied", token, 1, 101)
+    for seq in range(3, 102):
+        mark("copied", token, seq)
+    paths = ["/gauges/copied/readings.csv", "/gauges/copied/status", "/gauges/marked/readings.csv"]
+    before = [call(path, token=token) for path in paths]
+
+    assert server.stop(signal.SIGTERM) == 0
+    shutil.copytree("data", "backup")
+    shutil.rmtree("data")
+    server.start(DATA="backup")
+    assert [call(path, token=token) for path in paths] == before
+    assert upload("copied", key, [1])[1]["duplicates"] == [1]
+
+
 with Server() as running:
     admin_token = log_in()
     check_largest_batch(admin_token, chunked=False)
@@ -179,3 +197,4 @@ with Server() as running:
     check_stops_during_downloads(running, admin_token)
     check_watch_during_uploads(running, admin_token)
     check_marks_during_uploads(running, admin_token)
+    check_backup(running, admin_token)
