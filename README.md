@@ -1,27 +1,30 @@
 # Crack gauge reading ingest
 
-An HTTP service that takes batches of readings from the loggers on bridges' crack gauges, and gives
+This HTTP service takes batches of readings from the loggers on bridges' crack gauges, and gives
 engineers each gauge's series as a spreadsheet. It tells them which cracks are widening, and which
 gauges are silent. Loggers may half-close their connections, and may send batches again and in any
 order.
 
-## Running it
+## Trying it
+
+This example takes a gauge from its first reading to an alarm and a sign-off. Run its commands in order,
+in one shell, from the project's folder. They need `curl` and `jq`.
+
+Build the server, start it on an empty data folder, and wait until it answers:
 
     stet build
-    ADMIN_NAME=admin ADMIN_PASSWORD='a long password' tmp/main
+    DATA=$(mktemp -d) ADMIN_NAME=admin ADMIN_PASSWORD='a long password' tmp/main >example.log 2>&1 &
+    SERVER=$!
+    curl -s --retry 5 --retry-connrefused 127.0.0.1:8080/healthz
 
-It listens on `HOST` and `PORT` (127.0.0.1:8080), and keeps its data in the folder `DATA` (data). To
-deploy it, put a TLS proxy in front, and set `STET_BEHIND_PROXY=https` and `HOSTS` to its names. The
-proxy has to tolerate half-closed clients too.
+Log in, register a gauge, and issue its logger a key:
 
-Log in, register a gauge, and issue its logger a key. Use the replies' `token` and `key` as TOKEN and
-KEY.
-
-    curl 127.0.0.1:8080/login --json '{"name": "admin", "password": "a long password"}'
+    TOKEN=$(curl -s 127.0.0.1:8080/login \
+      --json '{"name": "admin", "password": "a long password"}' | jq -r .token)
     curl 127.0.0.1:8080/gauges -H "Authorization: Bearer $TOKEN" \
       --json '{"name": "pier-1", "bridge": "Mill Lane", "logger": "north"}'
-    curl 127.0.0.1:8080/loggers/north/key -H "Authorization: Bearer $TOKEN" \
-      --json '{"password": "a long password"}'
+    KEY=$(curl -s 127.0.0.1:8080/loggers/north/key -H "Authorization: Bearer $TOKEN" \
+      --json '{"password": "a long password"}' | jq -r .key)
 
 Upload a batch as that logger, and download the series:
 
@@ -29,23 +32,58 @@ Upload a batch as that logger, and download the series:
       --json '{"readings": [{"seq": 1, "taken_at": "2027-01-07T08:00:00Z", "width_mm": 0.41}]}'
     curl 127.0.0.1:8080/gauges/pier-1/readings.csv -H "Authorization: Bearer $TOKEN"
 
-The acknowledgment is `{"stored":[1],"duplicates":[],"conflicts":[],"rejected":[]}`.
+The upload's acknowledgment is `{"stored":[1],"duplicates":[],"conflicts":[],"rejected":[]}`.
 
-- `stored` has the numbers that were new.
-- `duplicates` has those that were already there with the same value.
-- `conflicts` has those that were there with another value, which stays. The new one isn't kept.
-- `rejected` has the bad readings, which aren't kept, as in `{"index":1,"field":"taken_at"}`. `index`
-  counts from 0 in the batch. `field` is the first of `seq`, `taken_at` and `width_mm` that's missing
-  or bad, or else the first unknown field. It's null for an entry that isn't an object.
+Watch the gauge for 0.2 mm of growth over its reading 1, and for a day without a new reading. Then upload
+a wider reading, and ask which gauges are in alarm or silent:
 
-Wherever a value may stand in an upload, a bare `nan`, `inf` or `infinity` is read as `null`, in any mix
-of capitals and with or without one `+` or `-`. So a failed sensor costs only its own reading. **Anything
-else that isn't JSON in UTF-8 gets 400 for the whole batch,** such as `ovf`, `.5` or one stray byte.
+    curl -X PUT 127.0.0.1:8080/gauges/pier-1/watch -H "Authorization: Bearer $TOKEN" \
+      --json '{"baseline_seq": 1, "limit_mm": 0.2, "silent_after_s": 86400}'
+    curl 127.0.0.1:8080/gauges/pier-1/readings -H "Authorization: Bearer $KEY" \
+      --json '{"readings": [{"seq": 3, "taken_at": "2027-01-07T10:00:00Z", "width_mm": 0.65}]}'
+    curl '127.0.0.1:8080/statuses?attention=true' -H "Authorization: Bearer $TOKEN"
 
-After a 200, the logger should set aside its conflicts and rejected readings for an inspector, without
-resending them, and forget the rest. After anything else, it has to keep the batch, which is always
-safe to send again. But a 400 or a 413 will only come again, until the logger mends the body or splits
-the batch. A replacement logger has to count on from its gauge's last number.
+The last reply shows the alarm. Your `last_stored_at` will be the time of your own upload.
+
+```json
+{"statuses": [{
+  "name": "pier-1", "bridge": "Mill Lane", "readings": 2, "missing": 1, "spurious": [],
+  "latest": {"seq": 3, "taken_at": "2027-01-07T10:00:00Z", "width_mm": 0.65},
+  "last_stored_at": "2027-01-07T10:00:04.120Z",
+  "watch": {
+    "number": 1, "baseline_seq": 1, "limit_mm": 0.2, "silent_after_s": 86400, "growth_mm": 0.24,
+    "peak": {"seq": 3, "taken_at": "2027-01-07T10:00:00Z", "width_mm": 0.65},
+    "breaches": 1, "signed_off": 0
+  },
+  "alarm": true, "silent": false, "last_sign_off": null
+}], "next": null}
+```
+
+After looking at the crack, sign off the watch's number and the count of breaches that you saw:
+
+    curl 127.0.0.1:8080/gauges/pier-1/sign-off -H "Authorization: Bearer $TOKEN" \
+      --json '{"watch": 1, "breaches": 1, "note": "Checked on site"}'
+
+If reading 3 came from a knock, mark it as spurious. To have it count again, unmark it:
+
+    curl -X PUT 127.0.0.1:8080/gauges/pier-1/spurious/3 -H "Authorization: Bearer $TOKEN"
+    curl -X DELETE 127.0.0.1:8080/gauges/pier-1/spurious/3 -H "Authorization: Bearer $TOKEN"
+
+Finally, stop the server:
+
+    kill $SERVER
+
+## Deploying it, and backing up
+
+The server listens on `HOST` and `PORT` (127.0.0.1:8080), and keeps its data in the folder `DATA` (data).
+Its first admin comes from `ADMIN_NAME` and `ADMIN_PASSWORD`. Put a TLS proxy in front, and set
+`STET_BEHIND_PROXY=https` and `HOSTS` to its names. The proxy has to tolerate half-closed clients too,
+and has to pass on the error that ends a download that's cut off.
+
+To back up, stop the server and copy its data folder. To restore, start it with `DATA` naming the copy.
+**Back up before an upgrade,** since an older release may refuse newer data.
+
+## Routes
 
 | Route | Who | What it does |
 |-|-|-|
@@ -74,31 +112,30 @@ the batch. A replacement logger has to count on from its gauge's last number.
 
 NOTES.md has the other limits.
 
-## An engineer's round
+## What a logger is told
 
-Watch a gauge for 0.2 mm of growth over its reading 1, and for a day without a new reading:
+An acknowledgment has four lists:
 
-    curl -X PUT 127.0.0.1:8080/gauges/pier-1/watch -H "Authorization: Bearer $TOKEN" \
-      --json '{"baseline_seq": 1, "limit_mm": 0.2, "silent_after_s": 86400}'
+- `stored` has the numbers that were new.
+- `duplicates` has those that were already there with the same value.
+- `conflicts` has those that were there with another value, which stays. The new one isn't kept.
+- `rejected` has the bad readings, which aren't kept, as in `{"index":1,"field":"taken_at"}`. `index`
+  counts from 0 in the batch. `field` is the first of `seq`, `taken_at` and `width_mm` that's missing
+  or bad, or else the first unknown field. It's null for an entry that isn't an object.
 
-The baseline has to be a stored reading that isn't marked, or the reply is 409 `no_baseline`. From
-then on, ask which gauges are in alarm or silent:
+Wherever a value may stand in an upload, a bare `nan`, `inf` or `infinity` is read as `null`, in any mix
+of capitals and with or without one `+` or `-`. So a failed sensor costs only its own reading. **Anything
+else that isn't JSON in UTF-8 gets 400 for the whole batch,** such as `ovf`, `.5` or one stray byte.
 
-    curl '127.0.0.1:8080/statuses?attention=true' -H "Authorization: Bearer $TOKEN"
+After a 200, the logger should set aside its conflicts and rejected readings for an inspector, without
+resending them, and forget the rest. After anything else, it has to keep the batch, which is always
+safe to send again. But a 400 or a 413 will only come again, until the logger mends the body or splits
+the batch. A replacement logger has to count on from its gauge's last number.
 
-Once the logger has sent reading 3 at 0.65 mm, that has:
+## Statuses, watches and sign-offs
 
-    {"statuses": [{
-      "name": "pier-1", "bridge": "Mill Lane", "readings": 2, "missing": 1, "spurious": [],
-      "latest": {"seq": 3, "taken_at": "2027-01-07T10:00:00Z", "width_mm": 0.65},
-      "last_stored_at": "2027-01-07T10:00:04.120Z",
-      "watch": {
-        "number": 1, "baseline_seq": 1, "limit_mm": 0.2, "silent_after_s": 86400, "growth_mm": 0.24,
-        "peak": {"seq": 3, "taken_at": "2027-01-07T10:00:00Z", "width_mm": 0.65},
-        "breaches": 1, "signed_off": 0
-      },
-      "alarm": true, "silent": false, "last_sign_off": null
-    }], "next": null}
+A watch measures a gauge's growth from its baseline. That has to be a stored reading that isn't marked,
+or the reply is 409 `no_baseline`. A status, like the one in the example, reads as follows:
 
 - `spurious` has the marked numbers, in rising order. `latest`, `growth_mm`, `peak` and `breaches`
   leave those readings out, but `readings` counts them.
@@ -121,24 +158,16 @@ They're stored, but are never breaches, so **the crack isn't being watched.** It
 a backlog, or may be a replacement that counts from 0. Look at the sheet, and have the logger count on
 from the gauge's last number. Setting the same watch again only puts the silence off.
 
-After looking at the crack, sign off the watch's number and the count that you saw:
-
-    curl 127.0.0.1:8080/gauges/pier-1/sign-off -H "Authorization: Bearer $TOKEN" \
-      --json '{"watch": 1, "breaches": 1, "note": "Checked on site"}'
-
-The reply is the status, whose `last_sign_off` has `{by, at, note}`. If another breach came meanwhile,
-it's still in alarm. A count that's already signed off changes nothing. It's 409 `stale` if that isn't
-the current watch, or the count exceeds `breaches`.
+A sign-off gives the watch's number and the count of breaches that its author saw. The reply is the
+status, whose `last_sign_off` has `{by, at, note}`. If another breach came meanwhile, it's still in
+alarm. A count that's already signed off changes nothing. It's 409 `stale` if that isn't the current
+watch, or the count exceeds `breaches`.
 
 ## Marking a spurious reading
 
-If reading 3 came from a knock, mark it. To have it count again, unmark it:
-
-    curl -X PUT 127.0.0.1:8080/gauges/pier-1/spurious/3 -H "Authorization: Bearer $TOKEN"
-    curl -X DELETE 127.0.0.1:8080/gauges/pier-1/spurious/3 -H "Authorization: Bearer $TOKEN"
-
-Each returns the status, and is safe to repeat. The reading stays in the sheet, and its logger is told
-nothing different. Anything but a stored reading's number is 404, and a mark may get 409:
+Marking and unmarking each return the status, and are safe to repeat. The reading stays in the sheet, and
+its logger is told nothing different. Anything but a stored reading's number is 404, and a mark may get
+409:
 
 - `is_baseline`, for the current watch's baseline.
 - `too_many_marks`, if the gauge already has 100.
@@ -164,8 +193,9 @@ raises the alarm again. Marking the peak has the series read again, which takes 
      revoke it if the logger isn't yours. A logger that isn't listed needs a new key.
    - `GET /gauges`: put right each `logger` and `bridge` with `PUT /gauges/:gauge`.
    - `GET /statuses`: the thief may have marked or unmarked readings, signed off breaches, or changed or
-     removed a watch. Put `spurious` right first. Then setting the watch again on its proper terms
-     counts its breaches afresh, with none signed off.
+     removed a watch. Put `spurious` right first. Unmarking a breach raises the alarm, and that has to be
+     signed off before the watch can be set again. Then setting the watch on its proper terms counts its
+     breaches afresh, with none signed off.
 4. Have an inspector look at the sheets of the gauges that the thief could upload to. Readings and
    gauges can't be removed, so register a gauge again under a new name if its series is spoiled.
 
