@@ -201,113 +201,105 @@ raises the alarm again. Marking the peak has the series read again, which takes 
 
 ## What's proved, and what's tested
 
-**Proved,** taking the store library's word for how its tables behave and who a change is made for. The
-rules that begin "No route" are also **checked on every change,** as the server runs.
+The proofs take the store library's word for how its tables behave and who a change is made for. The
+rules that begin "No route" are also checked on every change, as the server runs.
 
-Uploads:
+### What's acknowledged is kept
 
-- An accepted upload gives the gauge in its path the union of its numbers and those of all the batch's
-  good readings. A new number gets the first good value that was sent for it, and other gauges are
-  left alone.
-- A batch with no new numbers changes no readings.
-- No batch of over 5,000 entries, good or bad, is accepted. Reading one of 5,000 is only tested.
-- The acknowledgment has as `stored` exactly the numbers that the series gained, once each, and as
-  `conflicts` exactly those sent with a value that the series doesn't have. A number in `duplicates`
-  was sent with the value that the series has. Every good reading's number is listed. An idempotency
-  key never gets an earlier acknowledgment replayed.
-- `rejected` has exactly the entries that were found to be bad, once each and in order, and the four
-  lists together are as long as the batch. Those entries store nothing, use no quota, and make no
-  number a duplicate or a conflict. Telling a bad entry from a good one is only tested.
-- Once a batch has been read and its key recognized, the service's own code refuses it for just two
-  reasons: the caller isn't that gauge's logger, or its new numbers would take the gauge past its
-  quota. So a full gauge still acknowledges a resend. The store may refuse too, as on a full disk.
-- An upload that stores a reading records its key as used no earlier than that, and leaves other keys'
-  records alone. Showing that in `GET /loggers`, and that a new key has none, are only tested.
-- A caller who isn't the gauge's logger gets the same refusal whether or not the gauge exists, and
-  whatever it holds.
+- **Proved:** No route changes or removes a stored reading, or removes a gauge. An accepted upload gives
+  its gauge the union of its numbers and those of the batch's good readings, and leaves other gauges
+  alone. A new number gets the first good value sent for it, and a batch with none changes no readings.
+- **Only tested:** Readings, watches, sign-offs and marks survive kills, shutdowns, power cuts and disk
+  faults. A batch is saved whole or not at all, and one that's cut off or gets `gauge_full` stores nothing.
 
-Access and sheets:
+### A logger is told the truth
 
-- No route changes or removes a stored reading, or removes a gauge.
-- No route adds a reading unless its caller has the key that's on record for that gauge's logger.
-- No route changes a gauge, or which key is on record for a logger, unless its caller has the admin's
-  role. package.stet keeps routes from giving anyone a role.
-- A new admin's rank is worked out to be above that of every account that was found. Finding them all,
-  telling a new admin from one who's there, and letting only a higher rank remove an admin, are only
-  tested.
-- Each page that's read for a sheet has only that gauge's stored readings in the range asked for, in
-  rising order. It leaves one out only if the page is full and that reading comes later.
-- A page is sent only if, after it was read, the server found that its caller was still signed in.
+- **Proved:** Each entry is reported once. `stored` has exactly the numbers that the series gained, and
+  `conflicts` exactly those sent with a value that it doesn't have. A duplicate was sent with the value
+  that it has. `rejected` has exactly the entries that were found to be bad, in order, and those store
+  nothing, use no quota and affect no other list. An idempotency key never replays an acknowledgment.
+- **Proved:** No batch of over 5,000 entries is accepted. Once a batch is read and its key recognized, it's
+  refused only if the caller isn't the gauge's logger, its new numbers would exceed the gauge's quota, or
+  the store refuses it, as on a full disk. So a full gauge still acknowledges a resend.
+- **Only tested:** A logger that half-closes gets its acknowledgment, even from a busy server. Batches of
+  up to 5,000 are read correctly, with their times, rounded widths and bare `NaN`s, and bad entries are
+  told from good ones. The acknowledgment is written as JSON, with its numbers in the batch's order.
 
-Watches, marks and statuses:
+### A sheet is whole
 
-- Every change keeps each watch's `breaches` and `peak` exactly what its baseline and limit give for
-  its gauge's unmarked readings. That holds in whatever order uploads and marks come, even while the
-  watch is being set.
-- Only a stored reading is ever marked, and never the current watch's baseline.
-- An upload that stores a breach leaves its gauge in alarm, whatever had been signed off.
-- An upload that stores a reading above the baseline restarts the watch's silence. After any other
-  upload, the gauge turns silent just when it would have. Where a new watch's silence begins, and that
-  marks leave it alone, are only tested.
-- No route removes or replaces a watch that's in alarm, or lowers its count of breaches.
-- No route lowers a watch's count of breaches without giving it a higher number.
-- No route raises `signed_off` without a sign-off on record for that gauge and moment, and none raises
-  it past the breaches that were already there.
-- A sign-off has to name its gauge's current watch, and clears no more of its breaches than the count
-  that was sent.
-- A watch that's set gets the number after the last that's on record for its gauge, and begins with
-  nothing signed off. That the record outlasts a watch's removal is only tested.
-- Marking or unmarking adds or removes just that number. It changes no reading, gauge, key or
-  `last_stored_at`, and no other gauge's marks or watch. Repeating either changes nothing.
-- Once its turn comes, a new mark is refused for just four reasons: the reading isn't stored, it's the
-  baseline, the gauge has 100 marks, or it's a breach during an alarm. An unmark is refused for just
-  the first. Which code each refusal gets is only tested. Either can still fail if the store refuses
-  it, or after five minutes in the queue that all gauges' marks and watches share.
-- A mark leaves as many breaches waiting for a sign-off as there were, so it never ends an alarm.
-- An upload that stores nothing changes nothing that a status is made from. One that stores a reading
-  sets its own gauge's `last_stored_at`, and leaves other gauges' times and watches alone.
-- A status has the stored count of readings, and its watch's stored number, `breaches`, `signed_off`
-  and peak's number. `alarm` is true exactly when those breaches exceed `signed_off`. Its `spurious`
-  is the stored marks, and its `latest` has the highest unmarked number, or is null if there's none.
+- **Proved:** Each page that's read has only that gauge's stored readings in the range asked for, in rising
+  order. It leaves one out only if the page is full and that reading comes later.
+- **Only tested:** The right pages are joined and written as a sheet, even while batches arrive. A download
+  that a stop cuts off ends in an error that its client can see.
 
-**Only tested,** where those proofs stop:
+### A status agrees with its sheet
 
-- Acknowledged readings survive kills, shutdowns, power cuts and disk faults, in simulation, and
-  SIGKILL and SIGTERM on the built program. A batch is saved whole or not at all, and one that's
-  refused with `gauge_full` leaves nothing behind.
-- A logger that half-closes gets its acknowledgment, even from a busy server, and an upload that's cut
-  off stores nothing. Both hold with a content-length and with chunks.
-- Reading a batch's JSON, where one instant may be written in any UTC offset. That includes rounding
-  widths, reading a bare `NaN` as `null`, naming a bad entry's field, and refusing only a body that's
-  wrong as a whole.
-- Writing the acknowledgment as JSON, with its lists of numbers in the batch's order.
-- Recognizing a key or an admin, and recording the right key and logger. A key that's revoked or
-  replaced, or a gauge that's handed over, stays so after a power cut, and stops an upload that's
-  still arriving.
-- Asking for the right pages, joining them into a sheet and writing its cells, even while batches
-  arrive. A download that a stop cuts off ends in an error that its client can see. A proxy in front
-  has to pass that on.
-- Only a later admin can remove an admin, also in older data and when removals race. Whoever is removed
-  stays out after a restart or a power cut. src/admins.tests compares generated histories with a plain
-  list.
-- A start warns about `ADMIN_NAME` just when that doesn't end up as a working admin's name.
-- Noticing that a session has ended, which stops its downloads and nobody else's.
-- The rest of a status: `missing`, `growth_mm`, `silent`, the order of `spurious`, the widths and times
-  of `latest` and `peak`, a sign-off's author and note, and writing it as JSON. So are the filters and
-  paging, and reading a watch, a sign-off or a mark from a request, and accepting each watch and
-  sign-off that's allowed.
-- Marking and unmarking leave the watch's terms as they were, and unmarking a breach raises the alarm.
-  Marks stay when a gauge's watch, logger or bridge changes.
-- Watches, sign-offs and marks survive restarts and faults as readings do.
-- A watch, mark or unmark that runs out of time gets 503, and one that gets 503 has changed no status.
-  slow/out_of_time.py tries that on the built program.
-- Uploads go on while watches are set and readings are marked on a full gauge, and its status is still
-  quick. That's in slow/full_gauge.py.
-- Who may use each route, and that no other reply tells a logger or a stranger about another gauge.
-- The other limits. The tests reach a small quota, and slow/full_gauge.py fills a gauge to the real one and
-  downloads it.
+- **Proved:** A watch's `breaches` and peak are exactly what its baseline and limit give for the unmarked
+  readings, in whatever order uploads and marks come, even while it's being set. A status has the stored
+  marks and count of readings, and its watch's number, `breaches`, `signed_off` and peak's number. Its
+  `latest` has the highest unmarked number, or is null if there's none.
+- **Proved:** An upload that stores nothing changes no status. Any other sets its own gauge's
+  `last_stored_at`, and leaves other gauges' times and watches alone.
+- **Only tested:** The rest of a status is right: `missing`, `growth_mm`, the order of `spurious`, the widths
+  and times of `latest` and `peak`, a sign-off's author and note, and its JSON. So are filters and paging.
 
-src/model.tests also compares the whole server with a plain list, over generated uploads, changes of
-keys and loggers, and restarts. src/bad_readings.tests compares generated batches with the same ones
-sent without their bad readings. src/watch_model.tests works out each status afresh from its sheet,
-over generated uploads, watches, sign-offs, marks and restarts.
+### No breach goes unseen
+
+- **Proved:** An upload that stores a breach leaves its gauge in alarm, and `alarm` is true exactly when
+  `breaches` exceeds `signed_off`. No route removes or replaces a watch that's in alarm, or lowers its
+  count. No route lowers any other watch's count without giving it a higher number.
+- **Proved:** No route raises `signed_off` without a sign-off on record for that gauge and moment, or past
+  the breaches that were already there. A sign-off has to name the current watch, and clears no more than
+  its count. A new watch gets the number after the last on record, and has nothing signed off.
+- **Only tested:** That record outlasts a watch's removal. Watches, sign-offs and marks are read correctly
+  from requests, and each watch and sign-off that's allowed is accepted.
+
+### A silent gauge is noticed
+
+- **Proved:** A new watch's silence starts at `last_stored_at`, or failing that when it's set. An upload
+  that stores a reading above the baseline restarts it. After any other upload, the gauge turns silent
+  just when it would have.
+- **Only tested:** `silent` is worked out correctly from that start, also in older data, and marks leave
+  it alone.
+
+### A mark hides only its own reading
+
+- **Proved:** Only a stored reading is ever marked, and never the current baseline. Marking or unmarking
+  adds or removes just that number, and repeating it changes nothing. It changes no reading, gauge, key
+  or `last_stored_at`, and no other gauge's marks or watch. A mark leaves as many breaches waiting for a
+  sign-off as there were, so it never ends an alarm.
+- **Proved:** Unless the store refuses it or it runs out of time, a new mark is refused for just the four
+  reasons under "Marking a spurious reading", and an unmark only if the reading isn't stored.
+- **Only tested:** Each refusal gets the right code. Marks leave the watch's terms alone, and stay when the
+  watch, logger or bridge changes. Unmarking a breach raises the alarm. A watch, mark or unmark that runs
+  out of time gets 503, and one that gets 503 has changed no status.
+
+### Only the right caller gets in
+
+- **Proved:** No route adds a reading unless its caller has the key on record for that gauge's logger.
+  Anyone else gets the same refusal, whether or not the gauge exists and whatever it holds. No route
+  changes a gauge, or a logger's key on record, unless its caller has an admin's role, and package.stet
+  keeps routes from giving anyone a role.
+- **Only tested:** Keys and admins are recognized, the right key and logger are recorded, each route lets in
+  the right callers, and no other reply tells a logger or a stranger about another gauge. Revoking or
+  replacing a key, or handing a gauge over, outlasts a power cut and stops an upload that's arriving.
+
+### A thief can be found and shut out
+
+- **Proved:** An upload that stores a reading records its key as used no earlier than that, and leaves
+  other keys' records alone. A new admin's rank is above that of every account that was found. A page of a
+  sheet is sent only if, after it was read, the server found that its caller was still signed in.
+- **Only tested:** `GET /loggers` shows that use, and none for a new key. Only a later admin can remove an
+  admin, also in older data and in races, and whoever is removed stays out after a power cut. A start
+  warns just when `ADMIN_NAME` doesn't end up as a working admin's name. A session's end is noticed, and
+  stops its downloads and nobody else's.
+
+### Running the checks
+
+`stet prove --thorough` runs the proofs, and `stet test --thorough --scripts` runs the tests. Most tests
+run the whole server in a simulation, and several compare it with a plain model over generated histories.
+test/real_sockets.py tries the built program with real half-closes, signals and a backup.
+
+The other limits are only tested, and two scripts take minutes, so they're run by hand. slow/full_gauge.py
+fills a gauge to its quota and downloads it. It also checks that uploads go on while that gauge is watched
+and marked, and that its status stays quick. slow/out_of_time.py has watches and marks run out of time.
