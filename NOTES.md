@@ -82,9 +82,11 @@ None.
   remove them. That route is 403 for the caller or a later admin, and 404 for anyone who isn't an
   admin. `DELETE /engineers/:id` is 403 for any admin.
 - `GET /admins` sorts names by their bytes, so capitals come first.
-- Issuing a key needs the admin's password, unless they logged in during the last ten minutes.
-- A key's use is saved with the reading that it stores. Any other use, such as an upload with no new
-  numbers, may show in `key_last_used_at` up to two minutes late, or be lost in a kill.
+- A logger's key can only upload. Issuing one needs the admin's password, unless they logged in during
+  the last ten minutes.
+- Once an upload that stores a reading is acknowledged, its key's `key_last_used_at` is no earlier than
+  the `last_stored_at` that it set, whatever restarts. Any other use may show up to two minutes late, or
+  be lost in a kill.
 
 ### Statuses, watches, sign-offs and marks
 

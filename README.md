@@ -202,13 +202,14 @@ raises the alarm again. Marking the peak has the series read again, which takes 
 ## What's proved, and what's tested
 
 The proofs take the store library's word for how its tables behave and who a change is made for. The
-rules that begin "No route" are also checked on every change, as the server runs.
+rules that begin "No route" are also checked on every change, as the server runs. Limits that aren't named
+here are only tested.
 
 ### What's acknowledged is kept
 
 - **Proved:** No route changes or removes a stored reading, or removes a gauge. An accepted upload gives
   its gauge the union of its numbers and those of the batch's good readings, and leaves other gauges
-  alone. A new number gets the first good value sent for it, and a batch with none changes no readings.
+  alone. A new number gets the first good value sent for it. Resent numbers change no readings.
 - **Only tested:** Readings, watches, sign-offs and marks survive kills, shutdowns, power cuts and disk
   faults. A batch is saved whole or not at all, and one that's cut off or gets `gauge_full` stores nothing.
 
@@ -294,12 +295,12 @@ rules that begin "No route" are also checked on every change, as the server runs
   warns just when `ADMIN_NAME` doesn't end up as a working admin's name. A session's end is noticed, and
   stops its downloads and nobody else's.
 
-### Running the checks
+## Running the checks
 
 `stet prove --thorough` runs the proofs, and `stet test --thorough --scripts` runs the tests. Most tests
 run the whole server in a simulation, and several compare it with a plain model over generated histories.
 test/real_sockets.py tries the built program with real half-closes, signals and a backup.
 
-The other limits are only tested, and two scripts take minutes, so they're run by hand. slow/full_gauge.py
-fills a gauge to its quota and downloads it. It also checks that uploads go on while that gauge is watched
-and marked, and that its status stays quick. slow/out_of_time.py has watches and marks run out of time.
+Two scripts take minutes, so they're run by hand. slow/full_gauge.py fills a gauge to its quota and
+downloads it. It also checks that uploads go on while that gauge is watched and marked, and that its
+status stays quick. slow/out_of_time.py has watches and marks run out of time.
