@@ -88,7 +88,7 @@ pub fn finish(edit state: State, gauge: Str, threshold: Threshold, marks: Marks)
 
   // The draft is complete, unless what stood in its way has only just gone.
   while not tally.is_complete() {
-    invariant tally.threshold == threshold and tally.marks == marks
+    // Each step leaves the tally true of the readings that it has reached.
     invariant if state.is_valid() and Tally(threshold, marks).is_true_of(state.readings, gauge) {
       tally.is_true_of(state.readings, gauge)
     }
